@@ -1,0 +1,55 @@
+// Colors, as amounts of light and as a screen's bytes. They're whole numbers, so that "neutral" is
+// exact and the rules about them can be proved.
+
+pub type Thousandths = Int where 0 <= it <= 1000
+
+// A linear color: how much a paint reflects, or how brightly a light shines, in each channel.
+pub data Color { red: Thousandths, green: Thousandths, blue: Thousandths }
+
+pub fn Color.new(red: Thousandths, green: Thousandths, blue: Thousandths) -> Color {
+  Color { red, green, blue }
+}
+
+pub fn Color.gray(amount: Thousandths) -> Color { Color(amount, amount, amount) }
+
+pub fn Color.is_neutral(self) -> Bool { @red == @green and @green == @blue }
+
+pub fn Color.saturation(self) -> Int { saturation_of(@red, @green, @blue) }
+
+// A color as the screen is given it, in sRGB.
+pub data Pixel { red: u8, green: u8, blue: u8 }
+
+pub fn Pixel.saturation(self) -> Int { saturation_of(@red, @green, @blue) }
+
+// How far a color is from gray, as a percentage. It rounds up, so that only a true gray gets 0.
+fn saturation_of(red: Thousandths, green: Thousandths, blue: Thousandths) -> Int {
+  claim 0 <= result <= 100
+  claim (result == 0) == (red == green and green == blue)
+
+  most = max(red, max(green, blue))
+  least = min(red, min(green, blue))
+  if most == 0 { 0 } else { ((most - least) * 100).ceil_div(most) }
+}
+
+pub const brightest = 10_000
+
+// An amount of light that one channel of the screen can give.
+pub type Level = Int where 0 <= it <= brightest
+
+const srgb_bytes: List<u8> = List.filled_by(brightest + 1, level => srgb_byte(level))
+
+fn srgb_byte(level: Int) -> u8 {
+  linear = F64(level) / F64(brightest)
+  encoded = if linear <= 0.0031308 { 12.92 * linear } else { 1.055 * linear.pow(1.0 / 2.4) - 0.055 }
+  u8((encoded * 255.0).round().to_int_clamped(0, 255))
+}
+
+pub fn Pixel.of_levels(red: Level, green: Level, blue: Level) -> Pixel {
+  Pixel { red: srgb_bytes[red], green: srgb_bytes[green], blue: srgb_bytes[blue] }
+}
+
+expect Pixel.of_levels(0, 1800, brightest) == Pixel { red: 0, green: 118, blue: 255 }
+expect Pixel.of_levels(10, 500, 5000) == Pixel { red: 3, green: 63, blue: 188 }
+expect Color(400, 300, 100).saturation() == 75
+expect Color(1000, 1000, 999).saturation() == 1
+expect Color.gray(0).saturation() == 0
