@@ -21,6 +21,20 @@ pub data Pixel { red: u8, green: u8, blue: u8 }
 
 pub fn Pixel.saturation(self) -> Int { saturation_of(@red, @green, @blue) }
 
+pub fn Pixel.average(pixels: [Pixel]) -> Pixel {
+  require not pixels.is_empty()
+
+  Pixel {
+    red: mean(pixels, pixel => pixel.red),
+    green: mean(pixels, pixel => pixel.green),
+    blue: mean(pixels, pixel => pixel.blue),
+  }
+}
+
+fn mean(pixels: [Pixel], channel: fn(Pixel) -> u8) -> u8 {
+  u8((pixels.sum(pixel => Int(channel(pixel))) + pixels.size / 2) / pixels.size)
+}
+
 // How far a color is from gray, as a percentage. It rounds up, so that only a true gray gets 0.
 fn saturation_of(red: Thousandths, green: Thousandths, blue: Thousandths) -> Int {
   claim 0 <= result <= 100

@@ -1,0 +1,106 @@
+// The rules of the game. Anything can propose a Draft, but only one that keeps every rule becomes a
+// Scene, and only a Scene can be drawn.
+import ./color { Color, Pixel }
+import ./light { Light, Whiteness, fully_white, stays_displayable, white }
+import ./plate { Plate, Sample, Stone, stone_count, surface_count }
+
+// Every wrong stone's paint is at least this saturated, so that none is gray to the eye.
+const least_paint_saturation = 15
+
+// On the screen, the answer is at least this much more saturated than the decoy.
+const decoy_margin = 15
+
+pub type Paints = List<Color> where it.size == surface_count
+
+pub data Draft { plate: Plate, paints: Paints, light: Light, answer: Stone, decoy: Stone }
+
+pub type Rejection = no_single_answer | undisplayable | no_decoy
+
+pub type Scene { pub readonly draft: Draft }
+  claim every stone in 0..stone_count {
+    @draft.paints[stone].is_neutral() == (stone == @draft.answer)
+  }
+  // Nobody is told that they're wrong for picking a stone that's all but gray.
+  claim every stone in 0..stone_count {
+    stone == @draft.answer or @draft.paints[stone].saturation() >= 15
+  }
+  claim @draft.screen_color(@draft.decoy, @draft.light) is some(decoy)
+    and @draft.screen_color(@draft.answer, @draft.light) is some(answer)
+    and decoy.saturation() + 15 <= answer.saturation()
+  claim every sample in @draft.plate.samples {
+    @draft.shade(sample, @draft.light) is not none and @draft.shade(sample, white) is not none
+  }
+
+pub fn Scene.approve(take draft: Draft) -> Scene {
+  claim succeeds == (draft.has_single_answer() and draft.is_displayable() and draft.has_decoy())
+  claim if succeeds { result.draft == draft }
+
+  if not draft.has_single_answer() { fail Rejection.no_single_answer }
+  if not draft.is_displayable() { fail Rejection.undisplayable }
+  if not draft.has_decoy() { fail Rejection.no_decoy }
+  Scene { draft }
+}
+
+// The color of each sample, at one moment of the reveal.
+pub fn Scene.colors(self, whiteness: Whiteness) -> List<Pixel> {
+  // Every moment has the same samples in the same paints. Only the light depends on `whiteness`.
+  claim result.size == @draft.plate.samples.size
+  claim every i, sample in @draft.plate.samples {
+    @draft.light.whitened(whiteness).shade(@draft.paints[sample.surface], sample.exposure)
+      == some(result[i])
+  }
+
+  // The reveal never contradicts the verdict.
+  claim every i, sample in @draft.plate.samples {
+    if whiteness == fully_white and sample.surface == @draft.answer { result[i].saturation() == 0 }
+  }
+
+  light = @draft.light.whitened(whiteness)
+  @draft.plate.samples.map(
+    sample => @draft.shade(sample, light) else panic("a color is out of range")
+  )
+}
+
+// So `Scene.colors` never meets a color that it would have to clip, or panic at.
+pub proof fn reveal_is_displayable(scene: Scene, sample: Sample, whiteness: Whiteness) {
+  require scene.draft.plate.samples.has(sample)
+  claim scene.draft.shade(sample, scene.draft.light.whitened(whiteness)) is not none
+
+  stays_displayable(
+    scene.draft.light,
+    scene.draft.paints[sample.surface],
+    sample.exposure,
+    whiteness,
+  )
+}
+
+// The average color of all that shows of a stone. It's none if nothing of it can be displayed.
+pub fn Draft.screen_color(self, stone: Stone, light: Light) -> Pixel? {
+  samples = @plate.samples.filter(sample => sample.surface == stone)
+  pixels = samples.filter_map(sample => @shade(sample, light))
+  if pixels.is_empty() { none } else { Pixel.average(pixels) }
+}
+
+fn Draft.shade(self, sample: Sample, light: Light) -> Pixel? {
+  light.shade(@paints[sample.surface], sample.exposure)
+}
+
+fn Draft.has_single_answer(self) -> Bool {
+  for stone in 0..stone_count {
+    if stone != @answer and @paints[stone].saturation() < least_paint_saturation { return false }
+  }
+
+  @paints[@answer].is_neutral()
+}
+
+fn Draft.is_displayable(self) -> Bool {
+  @plate.samples.all(
+    sample => @shade(sample, @light) is not none and @shade(sample, white) is not none
+  )
+}
+
+fn Draft.has_decoy(self) -> Bool {
+  decoy = @screen_color(@decoy, @light) else return false
+  answer = @screen_color(@answer, @light) else return false
+  decoy.saturation() + decoy_margin <= answer.saturation()
+}

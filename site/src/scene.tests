@@ -1,0 +1,71 @@
+import ./light { Exposure }
+import ./plate { Material }
+
+// One pixel of each stone, under an orange sun. Stone 3 is gray, and stone 7's blue cancels the
+// sun.
+fn fair_draft() -> Draft {
+  var paints = List.filled(surface_count, Color(300, 400, 200))
+  paints[3] = Color.gray(400)
+  paints[7] = Color(200, 400, 800)
+  samples = List.filled_by(stone_count, stone => Sample {
+    surface: u8(stone),
+    exposure: Exposure { sun: 10_000 },
+  })
+
+  light = Light { sun: Color(1000, 500, 250), sky: Color(900, 300, 400) }
+  Draft {
+    plate: Plate { width: stone_count, height: 1, samples },
+    paints,
+    light,
+    answer: 3,
+    decoy: 7,
+  }
+}
+
+test "the decoy starts gray and ends blue, while the answer starts orange and ends gray" {
+  scene = Scene.approve(fair_draft())
+  expect scene.colors(0)[7] == Pixel.of_levels(2000, 2000, 2000)
+  expect scene.colors(fully_white)[7] == Pixel.of_levels(1500, 3000, 6000)
+  expect scene.colors(0)[3] == Pixel.of_levels(4000, 2000, 1000)
+  expect scene.colors(fully_white)[3] == Pixel.of_levels(3000, 3000, 3000)
+}
+
+test "a second stone that's gray, or nearly, is rejected" {
+  var draft = fair_draft()
+  draft.paints[each(0, 11)] = each(Color.gray(200), Color.gray(0), Color(400, 400, 360))
+  expect Scene.approve(draft) fails Rejection.no_single_answer
+}
+
+test "an answer that's only nearly gray is rejected" {
+  var draft = fair_draft()
+  draft.paints[3] = Color(400, 400, 401)
+  expect Scene.approve(draft) fails Rejection.no_single_answer
+}
+
+test "a decoy that's no grayer on the screen than the answer is rejected" {
+  expect Scene.approve(Draft { ..fair_draft(), decoy: each(0, 3) }) fails Rejection.no_decoy
+  expect Scene.approve(Draft { ..fair_draft(), light: white }) fails Rejection.no_decoy
+}
+
+test "a scene whose answer or decoy is out of sight is rejected" {
+  var draft = fair_draft()
+  draft.plate.samples[each(3, 7)].surface = 0
+  expect Scene.approve(draft) fails Rejection.no_decoy
+}
+
+test "one highlight that's too bright is rejected, even if it isn't on a stone" {
+  var draft = fair_draft()
+  draft.plate.samples[0] = Sample {
+    surface: Material.steel.surface(),
+    exposure: Exposure { sun_glare: 10_001 },
+  }
+
+  expect Scene.approve(draft) fails Rejection.undisplayable
+}
+
+test "a color that only gets too bright in white light is rejected" {
+  var draft = fair_draft()
+  draft.plate.samples[7].exposure.sun = 20_000
+  expect draft.screen_color(7, draft.light) is not none
+  expect Scene.approve(draft) fails Rejection.undisplayable
+}
