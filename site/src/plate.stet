@@ -34,6 +34,22 @@ pub const samples_per_edge = 4
 // outline, and each of those has `samples_per_edge` more at the end, which smooth it.
 pub data Plate { width: Size, height: Size, samples: List<Sample>, edges: List<Size> = [] }
 
+// It's none if the stone is out of sight.
+pub fn Plate.average_exposure(self, stone: Stone) -> Exposure? {
+  seen = @samples.filter(sample => sample.surface == stone)
+  if seen.is_empty() { return none }
+  Exposure {
+    sun: mean(seen, exposure => exposure.sun),
+    sky: mean(seen, exposure => exposure.sky),
+    sun_glare: mean(seen, exposure => exposure.sun_glare),
+    sky_glare: mean(seen, exposure => exposure.sky_glare),
+  }
+}
+
+fn mean(samples: [Sample], part: fn(Exposure) -> u16) -> u16 {
+  u16(samples.sum(sample => Int(part(sample.exposure))) / samples.size)
+}
+
 // Turns the color of each sample into the RGBA bytes of each pixel.
 pub fn Plate.develop(self, colors: [Pixel]) -> List<u8> {
   area = @width * @height

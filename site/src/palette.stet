@@ -1,0 +1,82 @@
+// Chooses the paints. Each stone is the one that would look gray to someone who corrects for the
+// light by a certain amount, so a pick is a measurement.
+import random { Rng }
+import ./chance { uniform }
+import ./color { Color }
+import ./light { Exposure, Light }
+import ./plate { Material, Plate, Stone, stone_count }
+import ./scene { Draft, Paints }
+import ./tint { Tint }
+
+// Gives none if one of the paints couldn't exist.
+pub fn paint(take plate: Plate, light: Light, edit rng: Rng) -> Draft? {
+  var stones = List.filled_by(stone_count, stone => stone)
+  rng.shuffle(edit stones)
+  (answer, decoy) = (stones[0], stones[1])
+  lightnesses = List.filled_by(stone_count, _ => uniform(edit rng, 0.22, 0.4))
+  decoy_tint = canceling_tint(light, try plate.average_exposure(decoy), lightnesses[decoy])
+
+  var paints = List.filled(stone_count, Color.gray(0))
+  for i, rung in ladder(edit rng) {
+    tint = decoy_tint.step(1.0 - rung.correction, rung.aside)
+    paints[stones[i]] = try tint.paint(lightnesses[stones[i]])
+  }
+
+  paints.extend(Material.all.map(paint_of))
+  Draft { plate, paints: try Paints.of(paints), light, answer, decoy }
+}
+
+// `aside` is a tint that has nothing to do with the light, and that no correction would remove.
+data Rung { correction: F64, aside: F64 = 0.0 }
+
+// The answer comes first, and the decoy second. Rungs are in pairs on either side of one half, so a
+// blind guess averages 50%, and the heap's own average color doesn't give the answer away.
+fn ladder(edit rng: Rng) -> List<Rung> {
+  var rungs = pair(0.5) + pair(uniform(edit rng, 0.06, 0.18)) + pair(uniform(edit rng, 0.82, 0.95))
+  for reach in [0.1, 0.3, 0.7] {
+    side = if rng.chance(0.5) { 1.0 } else { -1.0 }
+    rungs += pair(
+      reach + uniform(edit rng, -0.08, 0.08),
+      aside: side * uniform(edit rng, 0.35, 0.55),
+    )
+  }
+
+  rungs
+}
+
+fn pair(reach: F64, aside: F64 = 0.0) -> List<Rung> {
+  [Rung { correction: 0.5 + reach, aside }, Rung { correction: 0.5 - reach, aside: -aside }]
+}
+
+// The tint of a paint that comes out gray on the screen, highlights and all.
+fn canceling_tint(light: Light, exposure: Exposure, lightness: F64) -> Tint {
+  matte = mix(light, exposure.sun, exposure.sky)
+  glare = mix(light, exposure.sun_glare, exposure.sky_glare)
+
+  // Each channel has to come to the same level, and the paint's channels average `lightness`.
+  level =
+    (3.0 * lightness + [0, 1, 2].sum(c => glare[c] / matte[c])) / matte.sum(amount => 1.0 / amount)
+  channels = [0, 1, 2].map(c => (level - glare[c]) / matte[c])
+  Tint.of_channels(channels[0], channels[1], channels[2])
+}
+
+fn mix(light: Light, sun: Int, sky: Int) -> List<F64> {
+  [
+    F64(light.sun.red * sun + light.sky.red * sky),
+    F64(light.sun.green * sun + light.sky.green * sky),
+    F64(light.sun.blue * sun + light.sky.blue * sky),
+  ]
+}
+
+// These are the same in every scene, so that they become familiar.
+table paint_of(material: Material) -> Color {
+  :soil       => Color(345, 315, 275)
+  :enamel     => Color.gray(780)
+  :rubber     => Color.gray(30)
+  :steel      => Color.gray(200)
+  :wood       => Color(480, 270, 110)
+  :red_ink    => Color(620, 45, 45)
+  :green_ink  => Color(60, 420, 80)
+  :blue_ink   => Color(40, 90, 600)
+  :yellow_ink => Color(760, 620, 40)
+}
