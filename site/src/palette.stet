@@ -13,7 +13,7 @@ pub fn paint(take plate: Plate, light: Light, edit rng: Rng) -> Draft? {
   var stones = List.filled_by(stone_count, stone => stone)
   rng.shuffle(edit stones)
   (answer, decoy) = (stones[0], stones[1])
-  lightnesses = List.filled_by(stone_count, _ => uniform(edit rng, 0.22, 0.4))
+  lightnesses = List.filled_by(stone_count, _ => uniform(edit rng, 0.26, 0.44))
   decoy_tint = canceling_tint(light, try plate.average_exposure(decoy), lightnesses[decoy])
 
   var paints = List.filled(stone_count, Color.gray(0))
@@ -37,7 +37,7 @@ fn ladder(edit rng: Rng) -> List<Rung> {
     side = if rng.chance(0.5) { 1.0 } else { -1.0 }
     rungs += pair(
       reach + uniform(edit rng, -0.08, 0.08),
-      aside: side * uniform(edit rng, 0.35, 0.55),
+      aside: side * uniform(edit rng, 0.26, 0.42),
     )
   }
 

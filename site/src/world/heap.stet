@@ -15,8 +15,8 @@ pub fn stones(edit rng: Rng) -> List<Solid> {
   for row, count in arrangements[rng.below(arrangements.size)] {
     for place in 0..count {
       x = (F64(place) - F64(count - 1) / 2.0) * 0.98
-      spot = vec3(x, 0.3 + F64(row) * (0.58 - 0.035 * x * x), F64(row) * 0.56 - 1.1 + 0.11 * x * x)
-      size = vec3(uniform(edit rng, 0.5, 0.64), uniform(edit rng, 0.4, 0.52), 0.56)
+      spot = vec3(x, 0.3 + F64(row) * (0.55 - 0.03 * x * x), F64(row) * 0.56 - 1.1 + 0.11 * x * x)
+      size = vec3(uniform(edit rng, 0.5, 0.68), uniform(edit rng, 0.41, 0.55), 0.56)
       solids.push(rock(u8(solids.size), spot + random_direction(edit rng) * 0.07, size, edit rng))
     }
   }
@@ -25,7 +25,7 @@ pub fn stones(edit rng: Rng) -> List<Solid> {
 }
 
 pub fn mound(edit rng: Rng) -> Solid {
-  rock(Material.soil.surface(), vec3(0.0, -0.45, 0.75), vec3(2.35, 1.85, 1.5), edit rng)
+  rock(Material.soil.surface(), vec3(0.0, -0.35, 0.8), vec3(2.0, 2.15, 1.25), edit rng)
 }
 
 // An ellipsoid with radii of `size`, chipped all over and then split along a few deep cuts.
@@ -33,8 +33,8 @@ pub fn rock(surface: Surface, center: Vector, size: Vector, edit rng: Rng) -> So
   chip_count = 44
   twist = uniform(edit rng, 0.0, 6.0)
   var faces = List<Face>()
-  for _ in 0..8 {
-    faces.push(cut(size, random_direction(edit rng), uniform(edit rng, 0.76, 0.9)))
+  for _ in 0..10 {
+    faces.push(cut(size, random_direction(edit rng), uniform(edit rng, 0.72, 0.86)))
   }
 
   for i in 0..chip_count {
@@ -45,7 +45,7 @@ pub fn rock(surface: Surface, center: Vector, size: Vector, edit rng: Rng) -> So
     faces.push(cut(size, normal, uniform(edit rng, 0.92, 1.0)))
   }
 
-  bevel = size.x * uniform(edit rng, 0.1, 0.3)
+  bevel = size.x * uniform(edit rng, 0.05, 0.16)
   Solid { surface, center, radius: size.max_abs_component() * 1.05, faces, bevel }
 }
 

@@ -61,7 +61,7 @@ pub fn Solid.hit(self, ray: Ray) -> F64? {
 pub fn Solid.lets_through(self, ray: Ray) -> F64 {
   (enters, leaves) = @crossing(ray) else return 1.0
   from = max(enters, 0.0)
-  1.0 - ramp(0.0, min(0.02 + 0.4 * from, 4.0 * @bevel), leaves - from)
+  1.0 - ramp(0.0, min(0.02 + 0.5 * from, 8.0 * @bevel), leaves - from)
 }
 
 // The direction that the surface faces at `point`, blended across nearby edges.

@@ -1,0 +1,52 @@
+import vectors { vec3 }
+import ../plate { Plate, Sample }
+import ./geometry { Ray, Vector, direction }
+import ./tracer { trace }
+import ./world { World }
+
+const eye: Vector = vec3(0.0, 2.75, -7.0)
+const forward = direction(0.0, -0.165, 1.0)
+const right: Vector = vec3(1.0, 0.0, 0.0)
+const upward = forward.cross(right)
+
+// The width of the view, at a distance of 1.
+const field = 1.12
+
+// Where an outline's extra samples fall in their pixel. No two share a row or a column.
+const edge_offsets = [(0.375, 0.125), (0.875, 0.375), (0.625, 0.875), (0.125, 0.625)]
+
+pub fn expose(world: World, width: Size, height: Size) -> Plate {
+  var plate = Plate { width, height, samples: [] }
+  for at in 0..width * height {
+    plate.samples.push(trace(world, ray_through(plate, at, (0.5, 0.5))))
+  }
+
+  for at in 0..width * height {
+    if not is_on_outline(plate, at) { continue }
+    plate.edges.push(at)
+    for offset in edge_offsets {
+      plate.samples.push(trace(world, ray_through(plate, at, offset)))
+    }
+  }
+
+  plate
+}
+
+fn ray_through(plate: Plate, at: Int, offset: (F64, F64)) -> Ray {
+  scale = field / F64(plate.width)
+  x = (F64(at % plate.width) + offset.0 - F64(plate.width) / 2.0) * scale
+  y = (F64(plate.height) / 2.0 - F64(at / plate.width) - offset.1) * scale
+  Ray { origin: eye, direction: (forward + right * x + upward * y).normalize_or_zero() }
+}
+
+fn is_on_outline(plate: Plate, at: Int) -> Bool {
+  [at - 1, at + 1, at - plate.width, at + plate.width].any(
+    beside => 0 <= beside < plate.width * plate.height
+      and stands_out(plate.samples[at], plate.samples[beside])
+  )
+}
+
+// A jump in the glare is the skyline, or the rim of a highlight.
+fn stands_out(a: Sample, b: Sample) -> Bool {
+  a.surface != b.surface or (Int(a.exposure.sun_glare) - Int(b.exposure.sun_glare)).abs() > 400
+}
