@@ -10,8 +10,12 @@ var is_drawn = false
 
 fn draw(canvas: HTMLCanvasElement) {
   pen = canvas.get_context("2d") else return
-  var room =
-    await worker.keep(() => darkroom.open(Outcrop { seed: 1, weather: :red_dust })) else return
+  var room = await worker.keep(() => darkroom.open(Outcrop {
+    seed: 1,
+    station: :camp,
+    weather: :red_dust,
+  })) else return
+
   bytes = await room.run(it => it.picture(0))
   pen.put_image_data(ImageData(Uint8ClampedArray(bytes), darkroom.width), 0, 0)
   @is_drawn = true

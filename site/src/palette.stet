@@ -3,7 +3,7 @@
 import random { Rng }
 import ./chance { uniform }
 import ./color { Color }
-import ./light { Exposure, Light }
+import ./light { Light }
 import ./plate { Material, Plate, Stone, stone_count }
 import ./scene { Draft, Paints }
 import ./tint { Tint }
@@ -14,7 +14,7 @@ pub fn paint(take plate: Plate, light: Light, edit rng: Rng) -> Draft? {
   rng.shuffle(edit stones)
   (answer, decoy) = (stones[0], stones[1])
   lightnesses = List.filled_by(stone_count, _ => uniform(edit rng, 0.26, 0.44))
-  decoy_tint = canceling_tint(light, try plate.average_exposure(decoy), lightnesses[decoy])
+  decoy_tint = try canceling_tint(plate, decoy, light, lightnesses[decoy])
 
   var paints = List.filled(stone_count, Color.gray(0))
   for i, rung in ladder(edit rng) {
@@ -23,6 +23,7 @@ pub fn paint(take plate: Plate, light: Light, edit rng: Rng) -> Draft? {
   }
 
   paints.extend(Material.all.map(paint_of))
+  paints[Material.soil.surface()] = try local_soil(edit rng)
   Draft { plate, paints: try Paints.of(paints), light, answer, decoy }
 }
 
@@ -48,27 +49,25 @@ fn pair(reach: F64, aside: F64 = 0.0) -> List<Rung> {
   [Rung { correction: 0.5 + reach, aside }, Rung { correction: 0.5 - reach, aside: -aside }]
 }
 
-// The tint of a paint that comes out gray on the screen, highlights and all.
-fn canceling_tint(light: Light, exposure: Exposure, lightness: F64) -> Tint {
-  matte = mix(light, exposure.sun, exposure.sky)
-  glare = mix(light, exposure.sun_glare, exposure.sky_glare)
+// The tint of a paint that makes `stone` gray on the screen, highlights and all. Each round takes
+// away whatever tint still shows.
+fn canceling_tint(plate: Plate, stone: Stone, light: Light, lightness: F64) -> Tint? {
+  var tint = Tint {}
+  for _ in 0..4 {
+    tint -= Tint.of_pixel(try plate.screen_color(stone, try tint.paint(lightness), light))
+  }
 
-  // Each channel has to come to the same level, and the paint's channels average `lightness`.
-  level =
-    (3.0 * lightness + [0, 1, 2].sum(c => glare[c] / matte[c])) / matte.sum(amount => 1.0 / amount)
-  channels = [0, 1, 2].map(c => (level - glare[c]) / matte[c])
-  Tint.of_channels(channels[0], channels[1], channels[2])
+  tint
 }
 
-fn mix(light: Light, sun: Int, sky: Int) -> List<F64> {
-  [
-    F64(light.sun.red * sun + light.sky.red * sky),
-    F64(light.sun.green * sun + light.sky.green * sky),
-    F64(light.sun.blue * sun + light.sky.blue * sky),
-  ]
+// The soil differs from place to place, so matching a stone to the ground is only a rough guide.
+fn local_soil(edit rng: Rng) -> Color? {
+  Tint.of_paint(paint_of(:soil))
+    .step(uniform(edit rng, 1.0, 2.0), uniform(edit rng, -1.0, 0.6))
+    .paint(0.3)
 }
 
-// These are the same in every scene, so that they become familiar.
+// The equipment's paints are the same in every scene, so that they become familiar.
 table paint_of(material: Material) -> Color {
   :soil       => Color(345, 315, 275)
   :enamel     => Color.gray(780)

@@ -1,4 +1,5 @@
 import random
+import ./light { Exposure }
 import ./plate { Sample }
 import ./scene { Scene }
 import ./tint { correction }

@@ -1,7 +1,7 @@
 // A plate is a scene's shapes, traced once and without any color. It says which surface each pixel
 // sees, and how much sun and sky come from there.
-import ./color { Pixel }
-import ./light { Exposure }
+import ./color { Color, Pixel }
+import ./light { Exposure, Light }
 
 pub const stone_count = 12
 
@@ -34,20 +34,11 @@ pub const samples_per_edge = 4
 // outline, and each of those has `samples_per_edge` more at the end, which smooth it.
 pub data Plate { width: Size, height: Size, samples: List<Sample>, edges: List<Size> = [] }
 
-// It's none if the stone is out of sight.
-pub fn Plate.average_exposure(self, stone: Stone) -> Exposure? {
-  seen = @samples.filter(sample => sample.surface == stone)
-  if seen.is_empty() { return none }
-  Exposure {
-    sun: mean(seen, exposure => exposure.sun),
-    sky: mean(seen, exposure => exposure.sky),
-    sun_glare: mean(seen, exposure => exposure.sun_glare),
-    sky_glare: mean(seen, exposure => exposure.sky_glare),
-  }
-}
-
-fn mean(samples: [Sample], part: fn(Exposure) -> u16) -> u16 {
-  u16(samples.sum(sample => Int(part(sample.exposure))) / samples.size)
+// The average color of a stone's pixels. It's none if it has none that can be displayed.
+pub fn Plate.screen_color(self, stone: Stone, paint: Color, light: Light) -> Pixel? {
+  samples = @samples[..@width * @height].filter(sample => sample.surface == stone)
+  pixels = samples.filter_map(sample => light.shade(paint, sample.exposure))
+  if pixels.is_empty() { none } else { Pixel.average(pixels) }
 }
 
 // Turns the color of each sample into the RGBA bytes of each pixel.

@@ -74,11 +74,8 @@ pub proof fn reveal_is_displayable(scene: Scene, sample: Sample, whiteness: Whit
   )
 }
 
-// The average color of all that shows of a stone. It's none if nothing of it can be displayed.
 pub fn Draft.screen_color(self, stone: Stone, light: Light) -> Pixel? {
-  samples = @plate.samples.filter(sample => sample.surface == stone)
-  pixels = samples.filter_map(sample => @shade(sample, light))
-  if pixels.is_empty() { none } else { Pixel.average(pixels) }
+  @plate.screen_color(stone, @paints[stone], light)
 }
 
 fn Draft.shade(self, sample: Sample, light: Light) -> Pixel? {

@@ -1,19 +1,25 @@
 // Color with its brightness left out. On this logarithmic scale, the tint that reaches the eye is
 // the paint's plus the light's, so correcting for the light is a subtraction.
-import ./color { Color, Thousandths }
+import ./color { Color, Pixel, Thousandths }
 
 // `warm` runs from blue to red, and `green` from magenta to green. Gray is at zero.
 pub data Tint { warm: F64 = 0.0, green: F64 = 0.0 }
+pub Tint is vector
 
 const root_2 = 2.0.sqrt()
 const root_6 = 6.0.sqrt()
 
-pub fn Tint.of_channels(red: F64, green: F64, blue: F64) -> Tint {
+fn Tint.of_channels(red: F64, green: F64, blue: F64) -> Tint {
   Tint { warm: (red / blue).ln() / root_2, green: (green * green / (red * blue)).ln() / root_6 }
 }
 
 pub fn Tint.of_paint(paint: Color) -> Tint {
   Tint.of_channels(F64(paint.red), F64(paint.green), F64(paint.blue))
+}
+
+// A screen's light goes as roughly the 2.2th power of its bytes.
+pub fn Tint.of_pixel(pixel: Pixel) -> Tint {
+  Tint.of_channels(F64(pixel.red), F64(pixel.green), F64(pixel.blue)) * 2.2
 }
 
 // Goes `along` times as far as this tint does, and then `across` times as far at a right angle.

@@ -39,7 +39,7 @@ fn sky(gaze: Vector, sun: Vector, seed: u64) -> Glow {
 // How much sunlight the giant and its rings send along `gaze`.
 fn giant(gaze: Vector, sun: Vector) -> F64 {
   radius = 0.052
-  center = direction(-0.36 * sun.x.sign(), 0.135, 1.0)
+  center = direction(-0.36 * sun.x.sign(), 0.118, 1.0)
   middle = gaze.dot(center)
   half_squared = radius * radius - 1.0 + middle * middle
 

@@ -5,12 +5,12 @@ import ./tracer { trace }
 import ./world { World }
 
 const eye: Vector = vec3(0.0, 2.75, -7.0)
-const forward = direction(0.0, -0.165, 1.0)
+const forward = direction(0.0, -0.185, 1.0)
 const right: Vector = vec3(1.0, 0.0, 0.0)
 const upward = forward.cross(right)
 
 // The width of the view, at a distance of 1.
-const field = 1.12
+const field = 1.16
 
 // Where an outline's extra samples fall in their pixel. No two share a row or a column.
 const edge_offsets = [(0.375, 0.125), (0.875, 0.375), (0.625, 0.875), (0.125, 0.625)]

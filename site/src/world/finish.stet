@@ -23,16 +23,17 @@ pub fn stone(point: Vector, normal: Vector, seed: u64) -> Finish {
   }
 }
 
-// Sand that the wind has rippled. The ripples fade with distance, before they'd shimmer.
-pub fn sand(point: Vector, seed: u64) -> Finish {
+// Sand that the wind has rippled, at a `slant` that catches the sun. The ripples fade with
+// distance, before they'd shimmer.
+pub fn sand(point: Vector, slant: F64, seed: u64) -> Finish {
   drift = Noise { grid_spacing: 2.6, seed, octaves: 2 }.sample(point.x, point.z)
   dunes = Noise { grid_spacing: 9.0, seed, octaves: 2 }.sample(point.x * 0.5, point.z)
   grain = Noise { grid_spacing: 0.022, seed }.sample(point.x, point.z)
-  phase = point.z * 13.0 + point.x * 7.0 + drift * 4.5
+  phase = point.z * 13.0 + point.x * 10.0 * slant + drift * 4.5
   ripple =
     0.2 * (phase + 0.6 * phase.sin()).cos() * ramp(22.0, 0.0, point.z) * ramp(-0.9, 0.5, dunes)
   Finish {
-    normal: direction(ripple * 0.7 + dunes * 0.25, 1.0, ripple + dunes * 0.4),
+    normal: direction((ripple + dunes * 0.4) * slant, 1.0, ripple + dunes * 0.4),
     tone: 0.9 + 0.08 * drift + 0.16 * grain * ramp(9.0, -3.0, point.z),
   }
 }

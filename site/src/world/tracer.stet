@@ -12,6 +12,9 @@ import ./world { World }
 const sun_strength = 0.88
 const sky_strength = 0.4
 
+// The black cloth sends back no light at all.
+const velvet = Glow {}.on(Material.rubber.surface())
+
 pub fn trace(world: World, ray: Ray) -> Sample {
   var distance = if ray.direction.y < -0.001 {
     -ray.origin.y / ray.direction.y
@@ -24,6 +27,8 @@ pub fn trace(world: World, ray: Ray) -> Sample {
     if solid.hit(ray) is some(found) and found < distance { (distance, nearest) = (found, i) }
   }
 
+  is_stone = nearest is some(i) and world.solids[i].surface < stone_count
+  if not is_stone and not world.station.has(:ground) { return velvet }
   if nearest is some(i) { return on_solid(world, i, ray.at(distance), ray.direction) }
   if not distance.is_finite() { return backdrop(ray.direction, world.sun, world.seed) }
   on_ground(world, ray.at(distance), ray.direction)
@@ -35,7 +40,7 @@ fn on_solid(world: World, index: Size, point: Vector, gaze: Vector) -> Sample {
 }
 
 fn on_ground(world: World, point: Vector, gaze: Vector) -> Sample {
-  glow = reflect(world, point, finish.sand(point, world.seed), gaze, none)
+  glow = reflect(world, point, finish.sand(point, -world.sun.x, world.seed), gaze, none)
   haziness = 0.55 * (1.0 - (-max(point.z - 4.0, 0.0) / 60.0).exp())
   glow.mix(haze, haziness).on(Material.soil.surface())
 }
@@ -46,7 +51,8 @@ fn finish_of(world: World, solid: Solid, point: Vector) -> Finish {
     return finish.stone(point, normal, world.seed + solid.surface)
   }
 
-  finish.bedrock(point, normal, world.seed)
+  if solid.surface == Material.soil.surface() { return finish.bedrock(point, normal, world.seed) }
+  Finish { normal, gloss: if solid.surface == Material.steel.surface() { 0.8 } else { 0.1 } }
 }
 
 // `own` is the solid that the point is on. It's convex, so it can't shade itself.
@@ -57,7 +63,8 @@ fn reflect(world: World, point: Vector, surface: Finish, gaze: Vector, own: Size
 
   alignment = max(surface.normal.dot((world.sun - gaze).normalize_or_zero()), 0.0)
   glint = 0.92 * alignment.powi(170) + 0.08 * alignment.powi(20)
-  highlight = surface.gloss * sun * glint
+  gloss = if world.station.has(:highlights) { surface.gloss } else { 0.0 }
+  highlight = gloss * sun * glint
   grazing = (1.0 - surface.normal.dot(gaze).abs()).powi(4)
 
   // What a highlight reflects never gets to the paint.
@@ -66,7 +73,7 @@ fn reflect(world: World, point: Vector, surface: Finish, gaze: Vector, own: Size
     sun: matte * sun_strength * sun * facing,
     sky: matte * sky_strength * sky,
     sun_glare: highlight * sun_strength,
-    sky_glare: surface.gloss * grazing * sky_strength * sky,
+    sky_glare: gloss * grazing * sky_strength * sky,
   }
 }
 
