@@ -14,6 +14,7 @@ pub fn compose(outcrop: Outcrop, width: Size, height: Size) -> Scene {
   var rng = random.new(outcrop.seed)
   for _ in 0..20 {
     plate = camera.expose(World(outcrop.station, edit rng), width, height)
+    if not plate.shows_every_stone() { continue }
 
     // Painting is much quicker than tracing, so each plate gets several tries.
     for _ in 0..12 {

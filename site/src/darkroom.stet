@@ -3,6 +3,7 @@
 import ./compose { Outcrop, compose }
 import ./light { Whiteness }
 import ./scene { Scene }
+import ./survey { Survey }
 
 pub const width = 1200
 pub const height = 800
@@ -10,6 +11,8 @@ pub const height = 800
 pub unique type Darkroom { scene: Scene }
 
 export fn open(outcrop: Outcrop) -> Darkroom { Darkroom { scene: compose(outcrop, width, height) } }
+
+export fn Darkroom.survey(self) -> Survey { Survey(@scene) }
 
 // The RGBA bytes of each pixel.
 export fn Darkroom.picture(self, whiteness: Whiteness) -> List<u8> {

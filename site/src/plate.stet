@@ -34,9 +34,24 @@ pub const samples_per_edge = 4
 // outline, and each of those has `samples_per_edge` more at the end, which smooth it.
 pub data Plate { width: Size, height: Size, samples: List<Sample>, edges: List<Size> = [] }
 
+pub fn Plate.pixel_samples(self) -> [Sample] { @samples[..@width * @height] }
+
+pub fn Plate.area_of(self, stone: Stone) -> Int {
+  @pixel_samples().count(sample => sample.surface == stone)
+}
+
+// A stone has to fill a 250th of the picture, or it's too hidden to judge.
+pub fn Plate.shows_every_stone(self) -> Bool {
+  for stone in 0..stone_count {
+    if @area_of(stone) * 250 <= @width * @height { return false }
+  }
+
+  true
+}
+
 // The average color of a stone's pixels. It's none if it has none that can be displayed.
 pub fn Plate.screen_color(self, stone: Stone, paint: Color, light: Light) -> Pixel? {
-  samples = @samples[..@width * @height].filter(sample => sample.surface == stone)
+  samples = @pixel_samples().filter(sample => sample.surface == stone)
   pixels = samples.filter_map(sample => light.shade(paint, sample.exposure))
   if pixels.is_empty() { none } else { Pixel.average(pixels) }
 }
@@ -64,4 +79,10 @@ test "a pixel on an outline is the average of its extra samples" {
   plate = Plate { width: 2, height: 1, samples: [], edges: [1] }
   (dark, pale) = (Pixel { red: 10, green: 20, blue: 30 }, Pixel { red: 50, green: 100, blue: 230 })
   expect plate.develop([pale, dark, dark, dark, dark, pale]) == [50, 100, 230, 255, 20, 40, 80, 255]
+}
+
+test "a stone that fills too little of the picture doesn't count as shown" {
+  width = each(249, 250)
+  samples = List.filled_by(width, at => Sample { surface: u8(min(at, 12)), exposure: Exposure {} })
+  expect Plate { width, height: 1, samples }.shows_every_stone() == (width == 249)
 }

@@ -1,0 +1,41 @@
+// Where each stone is in the picture, so that it can be pointed at.
+import math { tau }
+import ./plate { Plate, Stone }
+
+pub data Point { x: Int, y: Int }
+
+pub data Outline { center: Point, corners: List<Point> }
+
+const corner_count = 72
+
+pub fn Outline.around(plate: Plate, stone: Stone) -> Outline {
+  center = center_of(plate, stone)
+  corners = List.filled_by(
+    corner_count,
+    i => farthest(plate, stone, center, tau * F64(i) / F64(corner_count)),
+  )
+  Outline { center, corners }
+}
+
+fn center_of(plate: Plate, stone: Stone) -> Point {
+  area = plate.area_of(stone)
+  var x = 0, y = 0
+  for at, sample in plate.pixel_samples() {
+    if sample.surface == stone { (x, y) = (x + at % plate.width, y + at / plate.width) }
+  }
+
+  Point { x: x / area, y: y / area }
+}
+
+// The stone's last pixel along a line from its center. No stone is a quarter of the picture wide.
+fn farthest(plate: Plate, stone: Stone, center: Point, angle: F64) -> Point {
+  var found = center
+  for step in 0..plate.width / 4 {
+    x = center.x + (F64(step) * angle.cos()).round().to_int_clamped()
+    y = center.y + (F64(step) * angle.sin()).round().to_int_clamped()
+    if not (0 <= x < plate.width and 0 <= y < plate.height) { break }
+    if plate.samples[y * plate.width + x].surface == stone { found = Point { x, y } }
+  }
+
+  found
+}
