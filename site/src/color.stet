@@ -1,5 +1,6 @@
 // Colors, as amounts of light and as a screen's bytes. They're whole numbers, so that "neutral" is
 // exact and the rules about them can be proved.
+import json { Json }
 
 pub type Thousandths = Int where 0 <= it <= 1000
 
@@ -18,6 +19,7 @@ pub fn Color.saturation(self) -> Int { saturation_of(@red, @green, @blue) }
 
 // A color as the screen is given it, in sRGB.
 pub data Pixel { red: u8, green: u8, blue: u8 }
+pub Pixel is Json
 
 pub fn Pixel.saturation(self) -> Int { saturation_of(@red, @green, @blue) }
 
