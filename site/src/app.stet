@@ -1,34 +1,33 @@
-import browser
 import site
-import worker
-import ./compose { Outcrop }
-import ./darkroom
+import ./expedition
+import ./views/fieldwork { Fieldwork }
+import ./views/trail { Trail }
 
 const config = site.Config { base: "./", wasm: ["site/src/darkroom"] }
 
-var is_drawn = false
-
-fn draw(canvas: HTMLCanvasElement) {
-  pen = canvas.get_context("2d") else return
-  var room = await worker.keep(() => darkroom.open(Outcrop {
-    seed: 1,
-    station: :camp,
-    weather: :red_dust,
-  })) else return
-
-  bytes = await room.run(it => it.picture(0))
-  pen.put_image_data(ImageData(Uint8ClampedArray(bytes), darkroom.width), 0, 0)
-  @is_drawn = true
-}
-
 view Page() {
-  <main aria-busy={not @is_drawn}>
-    <canvas
-      width={darkroom.width}
-      height={darkroom.height}
-      role="img"
-      aria-label="A heap of stones"
-      on.mount={await draw(element)}
-    ></canvas>
-  </main>
+  book = expedition.book
+
+  <div class="page dark">
+    <header class="masthead">
+      <h1>"Gray Under Another Sun"</h1>
+      <Trail book={book}/>
+    </header>
+    <main>
+      // The next scene is traced out of sight while this one is played.
+      for scene, outcrop in expedition.outcrops key (book.seed, scene) {
+        if book.scene <= scene <= book.scene + 1 {
+          <Fieldwork
+            outcrop={outcrop}
+            scene={scene}
+            pick={book.picks.get(scene)}
+            is_current={scene == book.scene}
+          />
+        }
+      }
+      if book.is_finished() {
+        <button on.click={expedition.set_out_again()}>"Set out again"</button>
+      }
+    </main>
+  </div>
 }

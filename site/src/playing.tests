@@ -1,0 +1,70 @@
+// Helpers for the page tests.
+import json
+import test_tabs { BrowserTab, TestColor, css, open_blank_tab, wait }
+import ./color { Pixel }
+import ./logbook { Logbook, Pick }
+
+pub const seed: u32 = 2027
+
+// A logbook with these scores, which has moved on to the next scene.
+pub fn book_with(corrections: [i16]) -> Logbook {
+  var book = Logbook(seed)
+  play_on(edit book, corrections)
+  book
+}
+
+pub fn play_on(edit book: Logbook, corrections: [i16]) {
+  for scene, correction in corrections {
+    color = Pixel { red: u8(scene), green: 120, blue: 150 }
+    book.record(seed, scene, Pick { stone: 0, correction, is_gray: correction == 100, color })
+    book.move_on()
+  }
+}
+
+// Each frame of a reveal lights a million points, so the tab gets few of them.
+pub fn open_with(book: Logbook) -> BrowserTab {
+  tab = open_blank_tab()
+  tab.set_frame_rate(2)
+  tab.store(:local, "logbook", json.encode(book))
+  tab.visit("/")
+  wait(1s)
+  tab
+}
+
+pub fn pick_and_watch(tab: BrowserTab, number: Int) {
+  tab.click("Stone {number}")
+  wait(6s)
+}
+
+pub const picture = css(".fieldwork:not([hidden]) canvas")
+
+// The middle of each stone's button, measured from the picture's corner.
+pub fn stone_spots(tab: BrowserTab) -> List<(F64, F64)> {
+  frame = tab.bounding_box(picture)
+  List.filled_by(12, i => {
+    box = tab.bounding_box("Stone {i + 1}")
+    (box.x + box.width / 2.0 - frame.x, box.y + box.height / 2.0 - frame.y)
+  })
+}
+
+pub fn colors_at(tab: BrowserTab, spots: [(F64, F64)]) -> List<TestColor> {
+  spots.map(((x, y)) => color_around(tab, x, y))
+}
+
+// One pixel may be on a glint, so this averages nine.
+fn color_around(tab: BrowserTab, x: F64, y: F64) -> TestColor {
+  grid = List.filled_by(
+    9,
+    i => tab.color_at(picture, x + F64(i % 3 - 1) * 16.0, y + F64(i / 3 - 1) * 16.0),
+  )
+  TestColor {
+    r: grid.sum(it => it.r) / 9,
+    g: grid.sum(it => it.g) / 9,
+    b: grid.sum(it => it.b) / 9,
+  }
+}
+
+// How many bytes a color is from gray.
+pub fn spread(color: TestColor) -> Int {
+  max(color.r, max(color.g, color.b)) - min(color.r, min(color.g, color.b))
+}

@@ -1,0 +1,99 @@
+// One scene, from the first look to the end of its reveal.
+import browser
+import worker
+import ../compose { Outcrop }
+import ../darkroom
+import ../expedition
+import ../itinerary { scene_count }
+import ../light { Whiteness, fully_white }
+import ../logbook { Pick }
+import ../survey { Survey }
+import ../world/geometry { ramp }
+import ./briefing { Briefing }
+import ./stones { Markers, Targets }
+
+const reveal_milliseconds = 4000.0
+
+pub view Fieldwork(outcrop: Outcrop, scene: Int, pick: Pick?, is_current: Bool) {
+  // This is none until the first picture has been drawn.
+  var survey: Survey? = none
+  var has_failed = false
+  var whiteness: Whiteness = 0
+  var is_revealed = false
+
+  // Draws the scene again whenever the light has changed. A slow device skips the steps between.
+  fn keep_drawing(canvas: HTMLCanvasElement) {
+    pen = canvas.get_context("2d") else return
+    wanted = outcrop
+    var room = await worker.keep(() => darkroom.open(wanted)) else return
+    found = await room.run(it => it.survey())
+    loop {
+      drawn = @whiteness
+      bytes = await room.run(it => it.picture(drawn))
+      pen.put_image_data(ImageData(Uint8ClampedArray(bytes), darkroom.width), 0, 0)
+      if @survey is none { @survey = found }
+      await until @whiteness != drawn
+    }
+  }
+
+  task turn_light_white {
+    run while pick is not none and @survey is not none
+
+    var last_frame = await Window.next_frame(), elapsed = 0.0
+    while @whiteness < fully_white {
+      now = await Window.next_frame()
+
+      // A hidden tab gets no frames, and its player shouldn't miss the reveal.
+      elapsed += min(now - last_frame, 500.0)
+      last_frame = now
+      @whiteness =
+        (ramp(0.0, reveal_milliseconds, elapsed) * F64(fully_white)).to_int_clamped(0, fully_white)
+    }
+
+    @is_revealed = true
+  }
+
+  <section class="fieldwork" hidden={not is_current}>
+    <div class="stage">
+      <canvas
+        width={darkroom.width}
+        height={darkroom.height}
+        role="img"
+        aria-label="A heap of stones under {outcrop.weather.description}"
+        on.mount={
+          await keep_drawing(element)
+          @has_failed = true
+        }
+      ></canvas>
+      if @survey is some(survey) {
+        if pick is some(made) {
+          <Markers survey={survey} picked={made.stone} is_revealed={@is_revealed}/>
+        } else if is_current {
+          <Targets survey={survey} on.pick={expedition.record(scene, survey.pick(value))}/>
+        }
+      } else if @has_failed {
+        <p class="notice" role="alert">
+          "The scene couldn't be loaded. Reload the page to try again."
+        </p>
+      } else {
+        <p class="notice" role="status">"Walking to the outcrop…"</p>
+      }
+    </div>
+    if is_current {
+      <div class="panel">
+        <p class="eyebrow">"Scene {scene + 1} of {scene_count} · {outcrop.weather.title}"</p>
+        if @is_revealed {
+          <button class="primary onward" autofocus on.click={expedition.move_on()}>
+            if scene + 1 == scene_count { "See your field report" } else { "Next scene" }
+          </button>
+        } else if pick is not none {
+          <h2 role="status">"Turning the light white…"</h2>
+          <p>"Keep your eye on your stone. Nothing is changing but the sun and the sky."</p>
+          <progress aria-label="White light" max={fully_white} value={@whiteness}></progress>
+        } else {
+          <Briefing outcrop={outcrop}/>
+        }
+      </div>
+    }
+  </section>
+}
