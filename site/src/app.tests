@@ -1,5 +1,5 @@
 // In the first scene of these tests, stone 1 is the decoy and stone 6 is gray.
-import test_tabs { css, open_tab, wait }
+import test_tabs { BrowserTab, css, open_tab, wait }
 import ./playing { book_with, colors_at, open_with, pick_and_watch, picture, spread, stone_spots }
 
 with test_tabs
@@ -68,4 +68,52 @@ test "the third station says which cues have gone" {
   tab = open_with(book_with([0, 0, 0, 0, 0, 0]))
   expect tab.texts(css("[aria-current]")) == ["Dust flats"]
   expect tab.texts(css(".cues li")) == ["No equipment", "No highlights", "Sky", "Ground"]
+}
+
+// The channels of a swatch, whose style reads "background-color: rgb(R, G, B);".
+fn swatch(tab: BrowserTab, row: Int, column: Int) -> List<Int> {
+  style =
+    tab.attribute(css(".comparison li:nth-child({row}) > :nth-child({column})"), "style") else ""
+  style
+    .replace("(", " ")
+    .replace(")", " ")
+    .replace(",", " ")
+    .words()
+    .list()
+    .filter_map(word => word.to_int())
+}
+
+test "a near miss is scored, and set beside the decoy and the answer" {
+  set_time_limit(120s)
+  tab = open_with(book_with([]))
+  spots = stone_spots(tab)
+  pick_and_watch(tab, 4)
+  expect tab.texts(css("h2")) == ["Not far enough"]
+  expect tab.texts(css(".score strong")) == ["68%"]
+  expect tab.attribute(css(".bar"), "style") == "left: 25%; right: 41%;"
+
+  // On the canvas, the stone does have about a third of the decoy's blue.
+  blues = colors_at(tab, [spots[3], spots[0]]).map(it => (F64(it.b) / F64(it.r)).ln())
+  expect (blues[0] / blues[1]).is_near(0.32, 0.06)
+
+  expect (swatch(tab, 1, 1), swatch(tab, 1, 3)) == ([87, 87, 87], [79, 112, 135])
+  expect (swatch(tab, 3, 1), swatch(tab, 3, 3)) == ([135, 99, 79], [123, 123, 123])
+  expect tab.texts(css(".comparison b")) == ["Decoy", "Yours", "True gray"]
+  expect tab.texts(css(".comparison p"))
+    == ["Saturation 0% → 42%", "Saturation 32% → 17%", "Saturation 42% → 0%"]
+}
+
+test "after a right answer, the slider brings back the very same picture" {
+  set_time_limit(120s)
+  tab = open_with(book_with([]))
+  spots = stone_spots(tab)
+  before = colors_at(tab, spots)
+  pick_and_watch(tab, 6)
+  expect tab.texts(css("h2")) == ["That's the gray one"]
+  expect tab.texts(css(".score strong")) == ["100%"]
+  expect colors_at(tab, spots) != before
+  tab.type("White light", "0")
+  wait(1s)
+  expect colors_at(tab, spots) == before
+  expect tab.is_visible("Next scene") and not tab.is_visible("Stone 1")
 }

@@ -28,6 +28,7 @@ test "a blind guess averages 50%, and only the answer scores 100%" (weather: Wea
   expect (scores.sum() - 50 * stone_count).abs() < stone_count
   expect scores[draft.answer] == 100 and scores.count(score => score == 100) == 1
   expect scores[draft.decoy] == 0
+  expect scores.all(score => -50 <= score <= 150)
 }
 
 test "any stone can be the answer" {

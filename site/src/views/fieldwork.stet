@@ -10,6 +10,7 @@ import ../logbook { Pick }
 import ../survey { Survey }
 import ../world/geometry { ramp }
 import ./briefing { Briefing }
+import ./debriefing { Debriefing }
 import ./stones { Markers, Targets }
 
 const reveal_milliseconds = 4000.0
@@ -82,8 +83,14 @@ pub view Fieldwork(outcrop: Outcrop, scene: Int, pick: Pick?, is_current: Bool) 
     if is_current {
       <div class="panel">
         <p class="eyebrow">"Scene {scene + 1} of {scene_count} · {outcrop.weather.title}"</p>
-        if @is_revealed {
-          <button class="primary onward" autofocus on.click={expedition.move_on()}>
+        if @is_revealed and @survey is some(survey) and pick is some(made) {
+          <Debriefing survey={survey} pick={made} whiteness={edit @whiteness}/>
+          <button
+            class="primary onward"
+            autofocus
+            aria-describedby="score"
+            on.click={expedition.move_on()}
+          >
             if scene + 1 == scene_count { "See your field report" } else { "Next scene" }
           </button>
         } else if pick is not none {

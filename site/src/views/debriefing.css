@@ -1,0 +1,8 @@
+.part { display: grid; gap: 0.35rem; padding-top: 0.7rem; border-top: 1px solid var(--line); }
+.score, .ends { display: flex; align-items: baseline; justify-content: space-between; }
+strong { color: var(--ink); font: 2rem / 1 var(--font-heading); }
+.note { color: var(--faint); font-size: 0.78rem; }
+.comparison { display: grid; gap: 0.35rem; margin: 0; padding: 0; list-style: none; --swatch-size: 2.5rem; }
+li { display: flex; gap: 0.6rem; align-items: center; margin: 0; line-height: 1.3; }
+b { color: var(--ink); font-weight: 500; }
+input { width: 100%; margin: 0; }

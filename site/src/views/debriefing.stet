@@ -1,0 +1,55 @@
+// What the player is told after the reveal.
+import ../light { Whiteness, fully_white }
+import ../logbook { Pick }
+import ../plate { Stone }
+import ../survey { Survey }
+import ../verdict { judge }
+import ./gauge { Gauge, Legend }
+import ./swatch { Swatch }
+
+pub view Debriefing(survey: Survey, pick: Pick, edit whiteness: Whiteness) {
+  verdict = judge(pick.is_gray, pick.stone == survey.decoy, pick.correction)
+
+  <h2>{verdict.title}</h2>
+  <p>{verdict.meaning}</p>
+  <div class="part">
+    <p class="score" id="score">"Your eyes corrected " <strong>"{pick.correction}%"</strong></p>
+    <Gauge correction={pick.correction} picks={[pick]}/>
+    <Legend/>
+  </div>
+  <div class="part">
+    <p class="note">"The color on your screen, and then in white light"</p>
+    <Comparison survey={survey} picked={pick.stone}/>
+  </div>
+  <div class="part">
+    <input
+      type="range"
+      aria-label="White light"
+      min="0"
+      max={fully_white}
+      step="5"
+      value={edit @whiteness}
+    />
+    <p class="note ends"><span>"← Bring the colored light back"</span><span>"White"</span></p>
+  </div>
+}
+
+// Away from the scene, a stone's screen color can be seen for what it is.
+view Comparison(survey: Survey, picked: Stone) {
+  <ul class="comparison">
+    for stone in survey.notable(picked) {
+      specimen = survey.specimens[stone]
+      <li>
+        <Swatch color={specimen.seen}/>
+        <span aria-hidden="true">"→"</span>
+        <Swatch color={specimen.revealed}/>
+        <div>
+          <b>{survey.name_of(stone, picked)}</b>
+          <p class="note">
+            "Saturation {specimen.seen.saturation()}% → {specimen.revealed.saturation()}%"
+          </p>
+        </div>
+      </li>
+    }
+  </ul>
+}
