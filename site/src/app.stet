@@ -1,6 +1,7 @@
 import site
 import ./expedition
 import ./views/fieldwork { Fieldwork }
+import ./views/report { Report }
 import ./views/trail { Trail }
 
 const config = site.Config { base: "./", wasm: ["site/src/darkroom"] }
@@ -25,9 +26,7 @@ view Page() {
           />
         }
       }
-      if book.is_finished() {
-        <button on.click={expedition.set_out_again()}>"Set out again"</button>
-      }
+      if book.is_finished() { <Report book={book}/> }
     </main>
   </div>
 }

@@ -1,6 +1,8 @@
 // In the first scene of these tests, stone 1 is the decoy and stone 6 is gray.
 import test_tabs { BrowserTab, css, open_tab, wait }
-import ./playing { book_with, colors_at, open_with, pick_and_watch, picture, spread, stone_spots }
+import ./playing {
+  book_with, colors_at, open_with, pick_and_watch, picture, play_on, spread, stone_spots,
+}
 
 with test_tabs
 
@@ -116,4 +118,46 @@ test "after a right answer, the slider brings back the very same picture" {
   wait(1s)
   expect colors_at(tab, spots) == before
   expect tab.is_visible("Next scene") and not tab.is_visible("Stone 1")
+}
+
+const mixed_scores: List<i16> = [100, 100, 64, 100, 140, 39, 60, 20, 43, 80, 0, 43, 0, -40, 19]
+
+test "the report gives each station's average, and what each cue's loss cost" {
+  tab = open_with(book_with(mixed_scores))
+  expect tab.texts(css("h2")) == ["You leaned most on the highlights"]
+  expect tab.texts(css(".summary"))
+    == ["You found 3 of 15 gray stones. On average, your eyes corrected 51% of the light's color."]
+  expect tab.texts(css(".station strong")) == ["88%", "93%", "41%", "41%", "-7%"]
+  expect tab.texts(css(".lessons strong"))
+    == ["Up 5 points", "Down 52 points", "No change", "Down 48 points"]
+  expect tab.texts(css(".missed h3")) == ["Without the highlights"]
+  expect tab.attribute(css(".station:nth-child(5) .bar"), "style") == "left: 21.5%; right: 75%;"
+  expect tab.attribute(css(".station:nth-child(1) .pick:last-child"), "style") == "left: 57%;"
+  expect tab.count(css("[role=switch]")) == 0
+  tab.resize(360, 800)
+  expect not tab.overflows_horizontally(css("html"))
+}
+
+test "an earlier expedition can be pooled with this one" {
+  var book = book_with(List.filled(15, i16(100)))
+  book.set_out_again(book.seed)
+  play_on(edit book, mixed_scores)
+  tab = open_with(book)
+  expect tab.count(css(".pick")) == 15
+  tab.click("Include 1 earlier expedition")
+  expect tab.has_text(css(".summary"), "found 18 of 30") and tab.count(css(".pick")) == 30
+  expect tab.texts(css(".station strong")) == ["94%", "97%", "71%", "71%", "47%"]
+}
+
+test "on a phone, the last scene leads to the report, and that to a new expedition" {
+  set_time_limit(120s)
+  tab = open_with(book_with(List.filled(14, i16(0))))
+  tab.resize(360, 740)
+  pick_and_watch(tab, 2)
+  expect not tab.overflows_horizontally(css("html")) and tab.bounding_box(picture).y >= 0.0
+  score = tab.texts(css(".score strong"))[0].replace("%", "").to_float() else panic("no score")
+  tab.click("See your field report")
+  expect tab.texts(css(".station strong"))[4] == "{(score / 3.0).to_fixed(0)}%"
+  tab.click("Set out again")
+  expect tab.texts(css(".eyebrow")) == ["Scene 1 of 15 · Red dust"]
 }

@@ -1,0 +1,47 @@
+// What one or more whole expeditions say about the cues that the player uses.
+import ./itinerary { station_of }
+import ./logbook { Pick }
+import ./station { Cue, Station }
+
+// One stone's difference in one of a station's scenes moves its average by about this much.
+const least_telling_drop = 15
+
+pub fn picks_at(station: Station, picks: [Pick]) -> List<Pick> {
+  var found = List<Pick>()
+  for scene, pick in picks {
+    if station_of(scene) == station { found.push(pick) }
+  }
+
+  found
+}
+
+// To the nearest whole percent.
+pub fn average(picks: [Pick]) -> Int {
+  require not picks.is_empty()
+
+  (2 * picks.sum(pick => Int(pick.correction)) + picks.size).floor_div(2 * picks.size)
+}
+
+// How many points the average fell between the last station with `cue` and the first without it.
+pub fn drop_without(cue: Cue, picks: [Pick]) -> Int {
+  before = Station.all.last_where(station => station.has(cue)) else panic("no station has it")
+  after = Station.all.first_where(station => not station.has(cue)) else panic("it never goes")
+  average(picks_at(before, picks)) - average(picks_at(after, picks))
+}
+
+// The cue whose loss cost most, or several if they tie. It's empty if no loss cost much.
+pub fn most_missed(picks: [Pick]) -> List<Cue> {
+  Cue.all.filter(cue => {
+    drop = drop_without(cue, picks)
+    drop >= least_telling_drop and Cue.all.all(other => drop_without(other, picks) <= drop)
+  })
+}
+
+pub fn headline(picks: [Pick]) -> Text {
+  names = most_missed(picks).map(cue => "the {cue.title.lower_ascii()}")
+  if names.is_empty() {
+    "You didn't lean on any one cue"
+  } else {
+    "You leaned most on {names.join(" and ")}"
+  }
+}

@@ -1,0 +1,28 @@
+import ./playing { book_with }
+
+// An expedition with the same score in all three scenes of each station.
+fn steady(scores: [i16]) -> List<Pick> {
+  book_with(scores.flat_map(score => [score, score, score])).picks
+}
+
+test "an average is rounded to the nearest percent, on either side of zero" {
+  expect average(book_with([100, 100, 0]).picks) == 67
+  expect average(book_with([-40, 0, 0]).picks) == -13
+  expect average(book_with([-40, -40, 0]).picks) == -27
+}
+
+test "each drop is put down to the cue that had just gone" {
+  picks = steady([100, 90, 50, 55, 30])
+  expect Cue.all.map(cue => drop_without(cue, picks)) == [10, 40, -5, 25]
+  expect headline(picks) == "You leaned most on the highlights"
+}
+
+test "a tie names both cues, and a small drop or a rise names none" {
+  expect headline(steady([100, 85, 85, 70, 70])) == "You leaned most on the equipment and the sky"
+  expect headline(steady([60, 46, 100, 100, 100])) == "You didn't lean on any one cue"
+}
+
+test "several expeditions are pooled station by station" {
+  picks = steady([100, 90, 50, 55, 30]) + steady([80, 10, 50, 45, 0])
+  expect Station.all.map(station => average(picks_at(station, picks))) == [90, 50, 50, 50, 15]
+}

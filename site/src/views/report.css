@@ -1,0 +1,24 @@
+.report { display: grid; gap: 1.5rem; max-width: 60rem; margin: 1rem auto 0; }
+header { display: grid; gap: 0.5rem; }
+h2 { font-size: clamp(1.8rem, 4vw, 2.8rem); outline: none; }
+.summary { font-size: 1.05rem; }
+strong { color: var(--ink); font: 1.6rem / 1.1 var(--font-heading); }
+small, footer p { color: var(--faint); }
+
+.stations { display: grid; gap: 0.6rem; }
+.station { display: grid; grid-template: "name scale score" / 14rem 1fr 4rem; gap: 0 1rem; align-items: center; }
+.scale { grid-area: scale; }
+.station strong { grid-area: score; text-align: right; }
+
+.lessons { display: grid; grid-template-columns: repeat(auto-fit, minmax(13rem, 1fr)); gap: 0.75rem; margin: 0; padding: 0; }
+li { display: grid; gap: 0.4rem; align-content: start; margin: 0; padding: 0.9rem; border: 1px solid var(--line); border-radius: 0.5rem; }
+li h3 { color: var(--text); font: inherit; }
+li p { color: var(--faint); font-size: 0.82rem; }
+.missed { border-color: var(--ink); background: #181818; }
+
+footer { display: flex; flex-wrap: wrap; gap: 1rem 3rem; align-items: center; }
+footer p { flex: 1 20rem; }
+
+@media (max-width: 52rem) {
+  .station { grid-template: "name score" "scale scale" / 1fr 4rem; }
+}

@@ -1,0 +1,71 @@
+// The end of an expedition.
+import ../expedition
+import ../findings { average, drop_without, headline, most_missed, picks_at }
+import ../itinerary { scene_count }
+import ../logbook { Logbook, Pick }
+import ../station { Cue, Station }
+import ./gauge { Gauge, Legend }
+
+pub view Report(book: Logbook) {
+  var is_pooled = false
+  live picks = if @is_pooled { book.earlier + book.picks } else { book.picks }
+
+  <article class="report">
+    <header>
+      <p class="eyebrow">"Field report"</p>
+      <h2 tabindex="-1" autofocus>{headline(@picks)}</h2>
+      <p class="summary">
+        "You found {@picks.count(pick => pick.is_gray)} of {@picks.size} gray stones. "
+        "On average, your eyes corrected {average(@picks)}% of the light's color."
+      </p>
+      if not book.earlier.is_empty() {
+        <label>
+          <input type="checkbox" role="switch" checked={edit @is_pooled}/>
+          "Include {(book.earlier.size / scene_count).with_noun("earlier expedition", "earlier expeditions")}"
+        </label>
+      }
+    </header>
+    <div class="stations">
+      for station in Station.all {
+        <StationScore station={station} picks={picks_at(station, @picks)}/>
+      }
+      <div class="station"><div class="scale"><Legend/></div></div>
+    </div>
+    <ul class="lessons">
+      for cue in Cue.all {
+        <li class.missed={most_missed(@picks).has(cue)}>
+          <h3>"Without the {cue.title.lower_ascii()}"</h3>
+          <strong>{describe(drop_without(cue, @picks))}</strong>
+          <p>{cue.explanation}</p>
+        </li>
+      }
+    </ul>
+    <footer>
+      <p>
+        "Each pebble is a stone that you picked, in white light. Three scenes to a station is a small "
+        "sample, and you learn as you go. More expeditions give a steadier reading."
+      </p>
+      <button class="primary" on.click={expedition.set_out_again()}>"Set out again"</button>
+    </footer>
+  </article>
+}
+
+view StationScore(station: Station, picks: List<Pick>) {
+  cues = Cue.all.filter(cue => station.has(cue)).map(cue => cue.title.lower_ascii())
+
+  <div class="station">
+    <div>
+      <h3>{station.title}</h3>
+      <small>
+        if cues.is_empty() { "only the stones" } else { {cues.join(", ")} }
+      </small>
+    </div>
+    <div class="scale"><Gauge correction={average(picks)} picks={picks}/></div>
+    <strong>"{average(picks)}%"</strong>
+  </div>
+}
+
+fn describe(drop: Int) -> Text {
+  points = drop.abs().with_noun("point", "points")
+  if drop > 0 { "Down {points}" } else if drop < 0 { "Up {points}" } else { "No change" }
+}
