@@ -2,6 +2,7 @@ import site
 import ./expedition
 import ./views/fieldwork { Fieldwork }
 import ./views/report { Report }
+import ./views/tools { Tools }
 import ./views/trail { Trail }
 
 const config = site.Config { base: "./", wasm: ["site/src/darkroom"] }
@@ -13,6 +14,7 @@ view Page() {
     <header class="masthead">
       <h1>"Gray Under Another Sun"</h1>
       <Trail book={book}/>
+      <Tools/>
     </header>
     <main>
       // The next scene is traced out of sight while this one is played.

@@ -161,3 +161,26 @@ test "on a phone, the last scene leads to the report, and that to a new expediti
   tab.click("Set out again")
   expect tab.texts(css(".eyebrow")) == ["Scene 1 of 15 · Red dust"]
 }
+
+test "the explanation opens and closes" {
+  tab = open_with(book_with(mixed_scores))
+  tab.click("How it works")
+  expect tab.is_visible("Paint times light")
+  tab.click("Back to the field")
+  expect not tab.is_visible("Paint times light")
+}
+
+test "starting over asks first, and cuts a reveal short" {
+  set_time_limit(120s)
+  tab = open_with(book_with(List.filled(14, i16(0))))
+  tab.click("Start over")
+  tab.press("escape")
+  expect tab.count(css(".trail .swatch")) == 14
+  tab.click("Stone 1")
+  wait(1s)
+  tab.click("Start over")
+  tab.click("Erase my picks")
+  wait(6s)
+  expect tab.count(css(".trail .swatch")) == 0
+  expect tab.texts(css("h2")) == ["Which stone is truly gray?"] and tab.is_visible("Stone 1")
+}

@@ -22,3 +22,5 @@ pub fn set_out_again() {
   seed = new_seed()
   @saved.change(it => it.set_out_again(seed))
 }
+
+pub fn start_over() { @saved.set(Logbook(new_seed())) }

@@ -6,3 +6,8 @@ strong { color: var(--ink); font: 2rem / 1 var(--font-heading); }
 li { display: flex; gap: 0.6rem; align-items: center; margin: 0; line-height: 1.3; }
 b { color: var(--ink); font-weight: 500; }
 input { width: 100%; margin: 0; }
+
+/* On a phone the slider goes right under the picture that it changes. */
+@media (max-width: 52rem) {
+  .dimmer { order: -1; padding-top: 0; border-top: none; }
+}

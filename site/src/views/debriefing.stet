@@ -21,7 +21,7 @@ pub view Debriefing(survey: Survey, pick: Pick, edit whiteness: Whiteness) {
     <p class="note">"The color on your screen, and then in white light"</p>
     <Comparison survey={survey} picked={pick.stone}/>
   </div>
-  <div class="part">
+  <div class="part dimmer">
     <input
       type="range"
       aria-label="White light"

@@ -1,0 +1,3 @@
+.tools { display: flex; }
+.tools > button { color: var(--faint); }
+.tools > button:hover { color: var(--ink); }
