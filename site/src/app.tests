@@ -184,3 +184,17 @@ test "starting over asks first, and cuts a reveal short" {
   expect tab.count(css(".trail .swatch")) == 0
   expect tab.texts(css("h2")) == ["Which stone is truly gray?"] and tab.is_visible("Stone 1")
 }
+
+test "two tabs share one expedition, and a scene takes one pick between them" {
+  set_time_limit(120s)
+  first = open_with(book_with(List.filled(14, i16(0))))
+  second = open_tab("/")
+  second.set_frame_rate(2)
+  wait(1s)
+  expect second.is_visible("Stone 5")
+  pick_and_watch(first, 2)
+  expect not second.is_visible("Stone 5")
+  expect second.texts(css(".score strong")) == first.texts(css(".score strong"))
+  second.click("See your field report")
+  expect first.is_visible("Field report")
+}
