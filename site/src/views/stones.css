@@ -12,7 +12,7 @@ polygon { fill: transparent; stroke-width: 4; stroke-linejoin: round; outline: n
 /* A tag hangs below its stone's middle, to leave the color in view. */
 .tag {
   position: absolute;
-  margin-top: 2%;
+  margin-top: calc(3% - 1.2em);
   padding: 0.1em 0.6em;
   translate: -50%;
   border-radius: 1em;
