@@ -153,7 +153,10 @@ test "on a phone, the last scene leads to the report, and that to a new expediti
   set_time_limit(120s)
   tab = open_with(book_with(List.filled(14, i16(0))))
   tab.resize(360, 740)
+  expect tab.texts(css(".eyebrow")) == ["Scene 15 of 15 · Unknown sky"]
+  expect tab.has_text(css(".panel"), "a sun and a sky that you can't see")
   pick_and_watch(tab, 2)
+  expect not tab.has_text(css(".eyebrow"), "Unknown sky")
   expect not tab.overflows_horizontally(css("html")) and tab.bounding_box(picture).y >= 0.0
   score = tab.texts(css(".score strong"))[0].replace("%", "").to_float() else panic("no score")
   tab.click("See your field report")

@@ -10,6 +10,11 @@ import ./world/world { World }
 // The same outcrop always gives the same scene.
 pub data Outcrop { seed: Int, station: Station, weather: Weather }
 
+// Where the sky can't be seen, naming it would hand that cue back.
+pub fn Outcrop.light_description(self) -> Str {
+  if @station.has(:sky) { @weather.description } else { "a sun and a sky that you can't see" }
+}
+
 pub fn compose(outcrop: Outcrop, width: Size, height: Size) -> Scene {
   var rng = random.new(outcrop.seed)
   for _ in 0..20 {

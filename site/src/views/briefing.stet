@@ -6,7 +6,7 @@ import ../station { Cue }
 pub view Briefing(outcrop: Outcrop) {
   <h2>"Which stone is truly gray?"</h2>
   <p>
-    "They're lit by {outcrop.weather.description}. Pick the one that would be gray in white light."
+    "They're lit by {outcrop.light_description()}. Pick the one that would be gray in white light."
   </p>
   <div class="station">
     <h3>{outcrop.station.title}</h3>

@@ -22,6 +22,9 @@ pub view Fieldwork(outcrop: Outcrop, scene: Int, pick: Pick?, is_current: Bool) 
   var whiteness: Whiteness = 0
   var is_revealed = false
 
+  live is_sky_known = outcrop.station.has(:sky) or pick is not none
+  live sky_name = if @is_sky_known { outcrop.weather.title } else { "Unknown sky" }
+
   // Draws the scene again whenever the light has changed. A slow device skips the steps between.
   fn keep_drawing(canvas: HTMLCanvasElement) {
     pen = canvas.get_context("2d") else return
@@ -60,7 +63,7 @@ pub view Fieldwork(outcrop: Outcrop, scene: Int, pick: Pick?, is_current: Bool) 
         width={darkroom.width}
         height={darkroom.height}
         role="img"
-        aria-label="A heap of stones under {outcrop.weather.description}"
+        aria-label="A heap of stones under {outcrop.light_description()}"
         on.mount={
           await keep_drawing(element)
           @has_failed = true
@@ -82,7 +85,7 @@ pub view Fieldwork(outcrop: Outcrop, scene: Int, pick: Pick?, is_current: Bool) 
     </div>
     if is_current {
       <div class="panel">
-        <p class="eyebrow">"Scene {scene + 1} of {scene_count} · {outcrop.weather.title}"</p>
+        <p class="eyebrow">"Scene {scene + 1} of {scene_count} · {@sky_name}"</p>
         if @is_revealed and @survey is some(survey) and pick is some(made) {
           <Debriefing survey={survey} pick={made} whiteness={edit @whiteness}/>
           <button
