@@ -11,6 +11,7 @@ test "the light turns white slowly, and then just the tagged stone is gray on th
   tab = open_with(book_with([]))
   spots = stone_spots(tab)
   gray_stone = tab.bounding_box("Stone 6")
+  gray_outline = tab.attribute("Stone 6", "points")
   before = colors_at(tab, spots).map(spread)
   expect before[0] + 20 < before[5] and tab.count(css(".tag")) == 0
 
@@ -27,6 +28,7 @@ test "the light turns white slowly, and then just the tagged stone is gray on th
   expect after[5] == 0 and after.count(it => it < 8) == 1
   expect tab.texts(css(".tag")) == ["Yours: decoy", "True gray"]
   expect tab.bounding_box(css(".tag.gray")).overlaps(gray_stone)
+  expect tab.attribute(css(".answer"), "points") == gray_outline
   expect tab.is_visible("Next scene")
 }
 
@@ -113,6 +115,7 @@ test "after a right answer, the slider brings back the very same picture" {
   pick_and_watch(tab, 6)
   expect tab.texts(css("h2")) == ["That's the gray one"]
   expect tab.texts(css(".score strong")) == ["100%"]
+  expect tab.attribute(css(".pick .swatch"), "style") == "background-color: rgb(123, 123, 123);"
   expect colors_at(tab, spots) != before
   tab.type("White light", "0")
   wait(1s)
@@ -133,6 +136,8 @@ test "the report gives each station's average, and what each cue's loss cost" {
   expect tab.texts(css(".missed h3")) == ["Without the highlights"]
   expect tab.attribute(css(".station:nth-child(5) .bar"), "style") == "left: 21.5%; right: 75%;"
   expect tab.attribute(css(".station:nth-child(1) .pick:last-child"), "style") == "left: 57%;"
+  last_pebble = css(".trail li:last-child .swatch:last-child")
+  expect tab.attribute(last_pebble, "style") == "background-color: rgb(14, 120, 150);"
   expect tab.count(css("[role=switch]")) == 0
   tab.resize(360, 800)
   expect not tab.overflows_horizontally(css("html"))
