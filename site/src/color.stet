@@ -13,6 +13,17 @@ pub fn Color.new(red: Thousandths, green: Thousandths, blue: Thousandths) -> Col
 
 pub fn Color.gray(amount: Thousandths) -> Color { Color(amount, amount, amount) }
 
+// This lets a claim speak of all three at once.
+pub type Channel = red | green | blue
+
+pub spec fn Color.amount(self, channel: Channel) -> Thousandths {
+  match channel {
+    :red => @red
+    :green => @green
+    :blue => @blue
+  }
+}
+
 pub fn Color.is_neutral(self) -> Bool { @red == @green and @green == @blue }
 
 pub fn Color.saturation(self) -> Int { saturation_of(@red, @green, @blue) }

@@ -1,5 +1,5 @@
 // How a sun and a sky turn paint into a color on the screen.
-import ./color { Color, Level, Pixel, Thousandths, brightest }
+import ./color { Channel, Color, Level, Pixel, Thousandths, brightest }
 
 pub data Light { sun: Color, sky: Color }
 
@@ -16,8 +16,75 @@ pub type Whiteness = Int where 0 <= it <= fully_white
 pub fn Light.whitened(self, whiteness: Whiteness) -> Light {
   claim if whiteness == 0 { result == self }
   claim if whiteness == fully_white { result == white }
+  claim has_faded(@sun, result.sun, whiteness) and has_faded(@sky, result.sky, whiteness)
 
   Light { sun: blend(@sun, white.sun, whiteness), sky: blend(@sky, white.sky, whiteness) }
+}
+
+// Every channel has gone the same share of its way to white, to within a thousandth.
+spec fn has_faded(start: Color, now: Color, whiteness: Whiteness) -> Bool {
+  every channel: Channel {
+    way = white_strength - start.amount(channel)
+    gone = now.amount(channel) - start.amount(channel)
+    (gone * fully_white - way * whiteness).abs() < fully_white
+  }
+}
+
+// From any step to any later one, no channel moves away from white or goes past it.
+pub proof fn light_never_goes_backward(light: Light, earlier: Whiteness, later: Whiteness) {
+  require earlier <= later
+  claim is_on_the_way(light.whitened(earlier).sun, light.whitened(later).sun, white.sun)
+  claim is_on_the_way(light.whitened(earlier).sky, light.whitened(later).sky, white.sky)
+
+  prove every amount: Thousandths {
+    is_between(
+      between(amount, white_strength, earlier),
+      between(amount, white_strength, later),
+      white_strength,
+    )
+  } by {
+    channel_never_goes_backward(amount, earlier, later)
+  }
+}
+
+proof fn channel_never_goes_backward(amount: Thousandths, earlier: Whiteness, later: Whiteness) {
+  require earlier <= later
+  claim is_between(
+    between(amount, white_strength, earlier),
+    between(amount, white_strength, later),
+    white_strength,
+  )
+
+  mul_monotonic(earlier, later, (white_strength - amount).abs())
+  mul_monotonic(later, fully_white, (white_strength - amount).abs())
+}
+
+spec fn is_between(start: Int, now: Int, end: Int) -> Bool {
+  start <= now <= end or start >= now >= end
+}
+
+spec fn is_on_the_way(start: Color, now: Color, end: Color) -> Bool {
+  every channel: Channel {
+    is_between(start.amount(channel), now.amount(channel), end.amount(channel))
+  }
+}
+
+// An amber sun only gets paler. It's never green or pink on the way.
+pub proof fn light_keeps_its_hue(light: Light, whiteness: Whiteness) {
+  claim has_same_hue(light.sun, light.whitened(whiteness).sun, whiteness)
+  claim has_same_hue(light.sky, light.whitened(whiteness).sky, whiteness)
+}
+
+// No channel overtakes another, and the gaps between them all shrink in proportion, to within a
+// thousandth.
+spec fn has_same_hue(start: Color, now: Color, whiteness: Whiteness) -> Bool {
+  every a: Channel {
+    every b: Channel {
+      (gap, gap_now) = (start.amount(a) - start.amount(b), now.amount(a) - now.amount(b))
+      (gap < 0 or gap_now >= 0)
+        and (gap_now * fully_white - gap * (fully_white - whiteness)).abs() < fully_white
+    }
+  }
 }
 
 fn blend(from: Color, to: Color, whiteness: Whiteness) -> Color {
