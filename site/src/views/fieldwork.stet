@@ -7,13 +7,14 @@ import ../expedition
 import ../itinerary { scene_count }
 import ../light { Whiteness, fully_white }
 import ../logbook { Pick }
+import ../pace { Pace }
 import ../survey { Survey }
-import ../world/geometry { ramp }
 import ./briefing { Briefing }
 import ./debriefing { Debriefing }
 import ./stones { Markers, Targets }
 
-const reveal_milliseconds = 4000.0
+// Waits for the next frame, and gives its time in milliseconds.
+fn next_frame() -> Int { (await Window.next_frame()).to_int_clamped() }
 
 pub view Fieldwork(outcrop: Outcrop, scene: Int, pick: Pick?, is_current: Bool) {
   // This is none until the first picture has been drawn.
@@ -43,15 +44,12 @@ pub view Fieldwork(outcrop: Outcrop, scene: Int, pick: Pick?, is_current: Bool) 
   task turn_light_white {
     run while pick is not none and @survey is not none
 
-    var last_frame = await Window.next_frame(), elapsed = 0.0
+    var last_frame = await next_frame(), pace = Pace()
     while @whiteness < fully_white {
-      now = await Window.next_frame()
-
-      // A hidden tab gets no frames, and its player shouldn't miss the reveal.
-      elapsed += min(now - last_frame, 500.0)
+      now = await next_frame()
+      pace.advance(now - last_frame)
       last_frame = now
-      @whiteness =
-        (ramp(0.0, reveal_milliseconds, elapsed) * F64(fully_white)).to_int_clamped(0, fully_white)
+      @whiteness = pace.whiteness()
     }
 
     @is_revealed = true
