@@ -24,18 +24,39 @@ pub spec fn Color.amount(self, channel: Channel) -> Thousandths {
   }
 }
 
-pub fn Color.is_neutral(self) -> Bool { @red == @green and @green == @blue }
+pub fn Color.is_neutral(self) -> Bool {
+  claim result == (self == Color { red: @red, green: @red, blue: @red })
 
-pub fn Color.saturation(self) -> Int { saturation_of(@red, @green, @blue) }
+  @red == @green and @green == @blue
+}
+
+pub fn Color.saturation(self) -> Int {
+  claim is_saturation(result, [@red, @green, @blue])
+
+  saturation_of(@red, @green, @blue)
+}
 
 // A color as the screen is given it, in sRGB.
 pub data Pixel { red: u8, green: u8, blue: u8 }
 pub Pixel is Json
 
-pub fn Pixel.saturation(self) -> Int { saturation_of(@red, @green, @blue) }
+pub spec fn Pixel.is_gray(self) -> Bool { @red == @green and @green == @blue }
+
+pub fn Pixel.saturation(self) -> Int {
+  claim is_saturation(result, [Int(@red), Int(@green), Int(@blue)])
+  claim (result == 0) == @is_gray()
+
+  saturation_of(@red, @green, @blue)
+}
 
 pub fn Pixel.average(pixels: [Pixel]) -> Pixel {
   require not pixels.is_empty()
+  claim is_nearest(result.red, pixels.sum(pixel => Int(pixel.red)), pixels.size)
+  claim is_nearest(result.green, pixels.sum(pixel => Int(pixel.green)), pixels.size)
+  claim is_nearest(result.blue, pixels.sum(pixel => Int(pixel.blue)), pixels.size)
+
+  // Averaging never puts a tint on gray.
+  claim if every pixel in pixels { pixel.is_gray() } { result.is_gray() }
 
   Pixel {
     red: mean(pixels, pixel => pixel.red),
@@ -44,8 +65,23 @@ pub fn Pixel.average(pixels: [Pixel]) -> Pixel {
   }
 }
 
+// No whole number is nearer to `total / count`.
+pub spec fn is_nearest(whole: Int, total: Int, count: Int) -> Bool {
+  2 * (whole * count - total).abs() <= count
+}
+
 fn mean(pixels: [Pixel], channel: fn(Pixel) -> u8) -> u8 {
   u8((pixels.sum(pixel => Int(channel(pixel))) + pixels.size / 2) / pixels.size)
+}
+
+// `percent` is the least that covers the widest gap between channels, as a share of the strongest.
+spec fn is_saturation(percent: Int, channels: [Int]) -> Bool {
+  (least, most) = (channels.min() else 0, channels.max() else 0)
+  if most == 0 {
+    percent == 0
+  } else {
+    (percent - 1) * most < (most - least) * 100 <= percent * most
+  }
 }
 
 // How far a color is from gray, as a percentage. It rounds up, so that only a true gray gets 0.
@@ -72,6 +108,8 @@ fn srgb_byte(level: Int) -> u8 {
 }
 
 pub fn Pixel.of_levels(red: Level, green: Level, blue: Level) -> Pixel {
+  claim if red == green and green == blue { result.is_gray() }
+
   Pixel { red: srgb_bytes[red], green: srgb_bytes[green], blue: srgb_bytes[blue] }
 }
 

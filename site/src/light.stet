@@ -122,10 +122,28 @@ fn reflected(paint: Thousandths, matte: u16, glare: u16) -> Int {
 
 // The color of a point, or none if the screen can't display it. Nothing is ever clipped.
 pub fn Light.shade(self, paint: Color, exposure: Exposure) -> Pixel? {
+  claim (result is none)
+    == any channel: Channel { @reaching(paint, exposure, channel) > 1_000_000 * brightest }
+  claim if result is some(pixel) {
+    pixel == Pixel.of_levels(
+      @reaching(paint, exposure, :red).ceil_div(1_000_000),
+      @reaching(paint, exposure, :green).ceil_div(1_000_000),
+      @reaching(paint, exposure, :blue).ceil_div(1_000_000),
+    )
+  }
+
   red = try Level.of(exposure.level(paint.red, @sun.red, @sky.red))
   green = try Level.of(exposure.level(paint.green, @sun.green, @sky.green))
   blue = try Level.of(exposure.level(paint.blue, @sun.blue, @sky.blue))
   Pixel.of_levels(red, green, blue)
+}
+
+// Exactly how much light reaches the eye, in millionths of a level. Paint filters what it
+// scatters, and leaves glare alone.
+spec fn Light.reaching(self, paint: Color, exposure: Exposure, channel: Channel) -> Int {
+  (sun, sky) = (@sun.amount(channel), @sky.amount(channel))
+  paint.amount(channel) * (sun * exposure.sun + sky * exposure.sky)
+    + 1000 * (sun * exposure.sun_glare + sky * exposure.sky_glare)
 }
 
 pub proof fn neutral_paint_is_gray_in_white_light(paint: Color, exposure: Exposure) {
