@@ -1,7 +1,9 @@
 // In the first scene of these tests, stone 1 is the decoy and stone 6 is gray.
 import test_tabs { BrowserTab, css, open_tab, wait }
+import ./darkroom
+import ./itinerary { itinerary }
 import ./playing {
-  book_with, colors_at, open_with, pick_and_watch, picture, play_on, spread, stone_spots,
+  book_with, colors_at, open_with, pick_and_watch, picture, play_on, seed, spread, stone_spots,
 }
 
 with test_tabs
@@ -30,6 +32,33 @@ test "the light turns white slowly, and then just the tagged stone is gray on th
   expect tab.bounding_box(css(".tag.gray")).overlaps(gray_stone)
   expect tab.attribute(css(".answer"), "points") == gray_outline
   expect tab.is_visible("Next scene")
+}
+
+// Compares a grid of the canvas's pixels, out to its corners, with a picture's RGBA bytes.
+fn expect_canvas_to_show(tab: BrowserTab, bytes: [u8]) {
+  for y in [0, 250, 340, 430, 520, 799] {
+    for x in [0, 400, 500, 600, 700, 800, 1199] {
+      shown = tab.color_at(picture, F64(x), F64(y))
+      at = (y * 1200 + x) * 4
+      expect [shown.r, shown.g, shown.b] == bytes[at..at + 3].map(byte => Int(byte))
+    }
+  }
+}
+
+test "the canvas has the darkroom's own bytes, before the reveal, after it and in between" {
+  set_time_limit(120s)
+  room = darkroom.open(itinerary(seed)[0])
+  tab = open_with(book_with([]))
+
+  // In this window the canvas is at its own size.
+  tab.resize(1700, 896)
+  expect tab.bounding_box(picture).width == 1200.0
+  expect_canvas_to_show(tab, room.picture(0))
+  pick_and_watch(tab, 3)
+  expect_canvas_to_show(tab, room.picture(200))
+  tab.type("White light", "85")
+  wait(1s)
+  expect_canvas_to_show(tab, room.picture(85))
 }
 
 test "the keyboard alone picks a stone, and goes on to blue dusk" {

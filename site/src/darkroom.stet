@@ -9,6 +9,8 @@ pub const width = 1200
 pub const height = 800
 
 pub unique type Darkroom { scene: Scene }
+  // Its pictures fit the page's canvas, row for row.
+  claim @scene.draft.plate.width == width and @scene.draft.plate.height == height
 
 export fn open(outcrop: Outcrop) -> Darkroom { Darkroom { scene: compose(outcrop, width, height) } }
 
@@ -16,5 +18,7 @@ export fn Darkroom.survey(self) -> Survey { Survey(@scene) }
 
 // The RGBA bytes of each pixel.
 export fn Darkroom.picture(self, whiteness: Whiteness) -> List<u8> {
-  @scene.draft.plate.develop(@scene.colors(whiteness))
+  claim @scene.is_shown_by(result, whiteness)
+
+  @scene.picture(whiteness)
 }

@@ -10,7 +10,7 @@ fn painted(weather: Weather, seed: Int) -> Draft {
   exposure = Exposure { sun: 5000, sky: 2000, sun_glare: 100, sky_glare: 50 }
   samples = List.filled_by(stone_count, stone => Sample { surface: u8(stone), exposure })
   light = weather.light(edit rng)
-  paint(Plate { width: stone_count, height: 1, samples }, light, edit rng) else panic("no paints")
+  paint(Plate(stone_count, 1, samples), light, edit rng) else panic("no paints")
 }
 
 test "the paints keep the rules, and the decoy comes out gray" (weather: Weather, seed: u32) {

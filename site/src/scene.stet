@@ -2,7 +2,7 @@
 // Scene, and only a Scene can be drawn.
 import ./color { Color, Pixel }
 import ./light { Light, Whiteness, fully_white, stays_displayable, white }
-import ./plate { Plate, Sample, Stone, stone_count, surface_count }
+import ./plate { Plate, Sample, Stone, pixel_at, shades_are_drawn, stone_count, surface_count }
 
 // Every wrong stone's paint is at least this saturated, so that none is gray to the eye.
 const least_paint_saturation = 15
@@ -55,10 +55,38 @@ pub fn Scene.colors(self, whiteness: Whiteness) -> List<Pixel> {
     if whiteness == fully_white and sample.surface == @draft.answer { result[i].saturation() == 0 }
   }
 
+  // No step of the reveal has a color that would have to be clipped.
+  claim never panics
+
+  prove every sample in @draft.plate.samples {
+    @draft.shade(sample, @draft.light.whitened(whiteness)) is not none
+  } by {
+    reveal_is_displayable(self, sample, whiteness)
+  }
+
   light = @draft.light.whitened(whiteness)
   @draft.plate.samples.map(
     sample => @draft.shade(sample, light) else panic("a color is out of range")
   )
+}
+
+// The RGBA bytes of each pixel, at one moment of the reveal.
+pub fn Scene.picture(self, whiteness: Whiteness) -> List<u8> {
+  claim @is_shown_by(result, whiteness)
+  claim never panics
+
+  @draft.plate.develop(@colors(whiteness))
+}
+
+// The picture is made of the scene's colors. Once the light is white, the answer is exactly gray in
+// it, except where its outline blends into another surface.
+pub spec fn Scene.is_shown_by(self, bytes: [u8], whiteness: Whiteness) -> Bool {
+  plate = @draft.plate
+  plate.is_picture_of(bytes, @colors(whiteness)) and every at in 0..plate.width * plate.height {
+    if whiteness == fully_white and plate.sees_only(at, @draft.answer) {
+      pixel_at(bytes, at).is_gray()
+    }
+  }
 }
 
 // So `Scene.colors` never meets a color that it would have to clip, or panic at.
@@ -71,6 +99,24 @@ pub proof fn reveal_is_displayable(scene: Scene, sample: Sample, whiteness: Whit
     scene.draft.paints[sample.surface],
     sample.exposure,
     whiteness,
+  )
+}
+
+// The decoy's rule is about the colors that are drawn: a stone's screen color is their average.
+pub proof fn screen_color_is_drawn(scene: Scene, stone: Stone, whiteness: Whiteness) {
+  spec plate = scene.draft.plate
+  spec light = scene.draft.light.whitened(whiteness)
+  spec own = plate.colors_of(stone, scene.colors(whiteness), plate.width * plate.height)
+  claim scene.draft.screen_color(stone, light)
+    == if own.is_empty() { none } else { some(Pixel.average(own)) }
+
+  proof shades_are_drawn(
+    plate,
+    stone,
+    scene.draft.paints[stone],
+    light,
+    scene.colors(whiteness),
+    plate.width * plate.height,
   )
 }
 

@@ -13,13 +13,14 @@ fn fair_draft() -> Draft {
   })
 
   light = Light { sun: Color(1000, 500, 250), sky: Color(900, 300, 400) }
-  Draft {
-    plate: Plate { width: stone_count, height: 1, samples },
-    paints,
-    light,
-    answer: 3,
-    decoy: 7,
-  }
+  Draft { plate: Plate(stone_count, 1, samples), paints, light, answer: 3, decoy: 7 }
+}
+
+// The fair draft, with another sample in one pixel.
+fn draft_with(at: Int, sample: Sample) -> Draft {
+  var samples = copy fair_draft().plate.samples
+  samples[at] = sample
+  Draft { ..fair_draft(), plate: Plate(stone_count, 1, samples) }
 }
 
 test "the decoy starts gray and ends blue, while the answer starts orange and ends gray" {
@@ -48,24 +49,17 @@ test "a decoy that's no grayer on the screen than the answer is rejected" {
 }
 
 test "a scene whose answer or decoy is out of sight is rejected" {
-  var draft = fair_draft()
-  draft.plate.samples[each(3, 7)].surface = 0
+  draft = draft_with(each(3, 7), Sample { surface: 0, exposure: Exposure { sun: 10_000 } })
   expect Scene.approve(draft) fails Rejection.no_decoy
 }
 
 test "one highlight that's too bright is rejected, even if it isn't on a stone" {
-  var draft = fair_draft()
-  draft.plate.samples[0] = Sample {
-    surface: Material.steel.surface(),
-    exposure: Exposure { sun_glare: 10_001 },
-  }
-
-  expect Scene.approve(draft) fails Rejection.undisplayable
+  glint = Sample { surface: Material.steel.surface(), exposure: Exposure { sun_glare: 10_001 } }
+  expect Scene.approve(draft_with(0, glint)) fails Rejection.undisplayable
 }
 
 test "a color that only gets too bright in white light is rejected" {
-  var draft = fair_draft()
-  draft.plate.samples[7].exposure.sun = 20_000
+  draft = draft_with(7, Sample { surface: 7, exposure: Exposure { sun: 20_000 } })
   expect draft.screen_color(7, draft.light) is not none
   expect Scene.approve(draft) fails Rejection.undisplayable
 }

@@ -16,26 +16,26 @@ const field = 1.16
 const edge_offsets = [(0.375, 0.125), (0.875, 0.375), (0.625, 0.875), (0.125, 0.625)]
 
 pub fn expose(world: World, width: Size, height: Size) -> Plate {
-  var plate = Plate { width, height, samples: [] }
-  for at in 0..width * height {
-    plate.samples.push(trace(world, ray_through(plate, at, (0.5, 0.5))))
-  }
+  claim result.width == width and result.height == height
 
+  samples =
+    List.filled_by(width * height, at => trace(world, ray_through(width, height, at, (0.5, 0.5))))
+  var plate = Plate(width, height, samples)
   for at in 0..width * height {
     if not is_on_outline(plate, at) { continue }
-    plate.edges.push(at)
-    for offset in edge_offsets {
-      plate.samples.push(trace(world, ray_through(plate, at, offset)))
-    }
+    plate.smooth(
+      at,
+      edge_offsets.map(offset => trace(world, ray_through(width, height, at, offset))),
+    )
   }
 
   plate
 }
 
-fn ray_through(plate: Plate, at: Int, offset: (F64, F64)) -> Ray {
-  scale = field / F64(plate.width)
-  x = (F64(at % plate.width) + offset.0 - F64(plate.width) / 2.0) * scale
-  y = (F64(plate.height) / 2.0 - F64(at / plate.width) - offset.1) * scale
+fn ray_through(width: Size, height: Size, at: Int, offset: (F64, F64)) -> Ray {
+  scale = field / F64(width)
+  x = (F64(at % width) + offset.0 - F64(width) / 2.0) * scale
+  y = (F64(height) / 2.0 - F64(at / width) - offset.1) * scale
   Ray { origin: eye, direction: (forward + right * x + upward * y).normalize_or_zero() }
 }
 
