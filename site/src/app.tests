@@ -1,9 +1,11 @@
 // In the first scene of these tests, stone 1 is the decoy and stone 6 is gray.
 import test_tabs { BrowserTab, css, open_tab, wait }
+import ./compose { compose }
 import ./darkroom
 import ./itinerary { itinerary }
 import ./playing {
-  book_with, colors_at, open_with, pick_and_watch, picture, play_on, seed, spread, stone_spots,
+  book_with, colors_at, nearest_to, open_with, pick_and_watch, picture, play_on, seed, spread,
+  stone_spots,
 }
 
 with test_tabs
@@ -170,6 +172,31 @@ test "the report gives each station's average, and what each cue's loss cost" {
   expect tab.count(css("[role=switch]")) == 0
   tab.resize(360, 800)
   expect not tab.overflows_horizontally(css("html"))
+}
+
+test "each tag is on the stone that it names, and only neutral paint counts as found" {
+  set_time_limit(120s)
+  draft = compose(itinerary(seed)[14], darkroom.width, darkroom.height).draft
+  gray = draft.paints.find_where(paint => paint.is_neutral()) else panic("no stone is gray")
+  other = [0, 1, 2].first_where(it => it != gray and it != draft.decoy) else panic("no other stone")
+  (picked, tags, found): (Int, List<(Text, Int)>, Int) = each(
+    (gray, [("Yours: gray", gray), ("Decoy", draft.decoy)], 1),
+    (draft.decoy, [("True gray", gray), ("Yours: decoy", draft.decoy)], 0),
+    (other, [("True gray", gray), ("Decoy", draft.decoy), ("Yours", other)], 0),
+  )
+
+  tab = open_with(book_with(List.filled(14, i16(0))))
+  spots = stone_spots(tab)
+  pick_and_watch(tab, picked + 1)
+  expect tab.count(css(".tag")) == tags.size
+  for (name, stone) in tags {
+    expect nearest_to(tab, css(".tag", text: name), spots) == stone
+  }
+
+  expect tab.is_visible("That's the gray one") == (picked == gray)
+  expect tab.is_visible("That's the decoy") == (picked == draft.decoy)
+  tab.click("See your field report")
+  expect tab.has_text(css(".summary"), "You found {found} of 15 gray stones.")
 }
 
 test "an earlier expedition can be pooled with this one" {

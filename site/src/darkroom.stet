@@ -14,7 +14,11 @@ pub unique type Darkroom { scene: Scene }
 
 export fn open(outcrop: Outcrop) -> Darkroom { Darkroom { scene: compose(outcrop, width, height) } }
 
-export fn Darkroom.survey(self) -> Survey { Survey(@scene) }
+export fn Darkroom.survey(self) -> Survey {
+  claim result.describes(@scene)
+
+  Survey(@scene)
+}
 
 // The RGBA bytes of each pixel.
 export fn Darkroom.picture(self, whiteness: Whiteness) -> List<u8> {

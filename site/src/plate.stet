@@ -1,7 +1,7 @@
 // A plate is a scene's shapes, traced once and without any color. It says which surface each pixel
 // sees, and how much sun and sky come from there.
 import ./color { Color, Pixel }
-import ./light { Exposure, Light }
+import ./light { Exposure, Light, white }
 
 pub const stone_count = 12
 
@@ -90,6 +90,8 @@ pub fn Plate.shows_every_stone(self) -> Bool {
 
 // The average color of a stone's pixels. It's none if it has none that can be displayed.
 pub fn Plate.screen_color(self, stone: Stone, paint: Color, light: Light) -> Pixel? {
+  claim if paint.is_neutral() and light == white and result is some(color) { color.is_gray() }
+
   samples = @pixel_samples().filter(sample => sample.surface == stone)
   pixels = samples.filter_map(sample => light.shade(paint, sample.exposure))
   if pixels.is_empty() { none } else { Pixel.average(pixels) }

@@ -47,6 +47,14 @@ pub fn stone_spots(tab: BrowserTab) -> List<(F64, F64)> {
   })
 }
 
+// The stone whose spot is nearest to the middle of `target`.
+pub fn nearest_to(tab: BrowserTab, target: Str, spots: [(F64, F64)]) -> Int {
+  (frame, box) = (tab.bounding_box(picture), tab.bounding_box(target))
+  (x, y) = (box.x + box.width / 2.0 - frame.x, box.y + box.height / 2.0 - frame.y)
+  distances = spots.map(spot => (spot.0 - x).hypot(spot.1 - y).to_int_clamped())
+  distances.find(distances.min() else 0) else panic("there are no stones")
+}
+
 pub fn colors_at(tab: BrowserTab, spots: [(F64, F64)]) -> List<TestColor> {
   spots.map(((x, y)) => color_around(tab, x, y))
 }

@@ -1,14 +1,12 @@
 // What the player is told after the reveal.
 import ../light { Whiteness, fully_white }
-import ../logbook { Pick }
 import ../plate { Stone }
 import ../survey { Survey }
-import ../verdict { judge }
 import ./gauge { Gauge, Legend }
 import ./swatch { Swatch }
 
-pub view Debriefing(survey: Survey, pick: Pick, edit whiteness: Whiteness) {
-  verdict = judge(pick.is_gray, pick.stone == survey.decoy, pick.correction)
+pub view Debriefing(survey: Survey, picked: Stone, edit whiteness: Whiteness) {
+  (pick, verdict) = (survey.pick(picked), survey.verdict(picked))
 
   <h2>{verdict.title}</h2>
   <p>{verdict.meaning}</p>
@@ -19,7 +17,7 @@ pub view Debriefing(survey: Survey, pick: Pick, edit whiteness: Whiteness) {
   </div>
   <div class="part">
     <p class="note">"The color on your screen, and then in white light"</p>
-    <Comparison survey={survey} picked={pick.stone}/>
+    <Comparison survey={survey} picked={picked}/>
   </div>
   <div class="part dimmer">
     <input

@@ -85,7 +85,7 @@ pub view Fieldwork(outcrop: Outcrop, scene: Int, pick: Pick?, is_current: Bool) 
       <div class="panel">
         <p class="eyebrow">"Scene {scene + 1} of {scene_count} · {@sky_name}"</p>
         if @is_revealed and @survey is some(survey) and pick is some(made) {
-          <Debriefing survey={survey} pick={made} whiteness={edit @whiteness}/>
+          <Debriefing survey={survey} picked={made.stone} whiteness={edit @whiteness}/>
           <button
             class="primary onward"
             autofocus
