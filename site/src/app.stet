@@ -1,11 +1,14 @@
 import site
 import ./expedition
+import ./search { FullSearch, Search }
 import ./views/fieldwork { Fieldwork }
 import ./views/report { Report }
 import ./views/tools { Tools }
 import ./views/trail { Trail }
 
 const config = site.Config { base: "./", wasm: ["site/src/darkroom"] }
+
+with Search = FullSearch {}
 
 view Page() {
   book = expedition.book

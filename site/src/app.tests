@@ -49,7 +49,7 @@ fn expect_canvas_to_show(tab: BrowserTab, bytes: [u8]) {
 
 test "the canvas has the darkroom's own bytes, before the reveal, after it and in between" {
   set_time_limit(120s)
-  room = darkroom.open(itinerary(seed)[0])
+  room = darkroom.open(itinerary(seed)[0], 20) else panic("no scene")
   tab = open_with(book_with([]))
 
   // In this window the canvas is at its own size.

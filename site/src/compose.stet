@@ -15,9 +15,21 @@ pub fn Outcrop.light_description(self) -> Str {
   if @station.has(:sky) { @weather.description } else { "a sun and a sky that you can't see" }
 }
 
-pub fn compose(outcrop: Outcrop, width: Size, height: Size) -> Scene {
+pub const usual_heap_limit = 20
+
+// No heap that was tried could be painted so as to keep the rules.
+pub data NoScene {}
+
+pub fn compose(
+  outcrop: Outcrop,
+  width: Size,
+  height: Size,
+  heap_limit: Size = usual_heap_limit,
+) -> Scene {
+  claim if succeeds { result.draft.plate.shows_every_stone() }
+
   var rng = random.new(outcrop.seed)
-  for _ in 0..20 {
+  for _ in 0..heap_limit {
     plate = camera.expose(World(outcrop.station, edit rng), width, height)
     if not plate.shows_every_stone() { continue }
 
@@ -29,5 +41,5 @@ pub fn compose(outcrop: Outcrop, width: Size, height: Size) -> Scene {
     }
   }
 
-  panic("no scene kept the rules")
+  fail NoScene {}
 }

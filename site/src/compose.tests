@@ -65,3 +65,8 @@ test "an outcrop gets the same scene each time" {
   expect small_scene(7, :camp, :red_dust) == small_scene(7, :camp, :red_dust)
   expect small_scene(7, :camp, :red_dust) != small_scene(8, :camp, :red_dust)
 }
+
+test "a search that finds no scene fails, and doesn't settle for an unfair one" {
+  // Six pixels can't show twelve stones.
+  expect compose(Outcrop { seed: 7, station: :camp, weather: :red_dust }, 3, 2) fails NoScene {}
+}

@@ -12,7 +12,11 @@ pub unique type Darkroom { scene: Scene }
   // Its pictures fit the page's canvas, row for row.
   claim @scene.draft.plate.width == width and @scene.draft.plate.height == height
 
-export fn open(outcrop: Outcrop) -> Darkroom { Darkroom { scene: compose(outcrop, width, height) } }
+// Gives none if no scene was found.
+export fn open(outcrop: Outcrop, heap_limit: Size) -> Darkroom? {
+  scene = compose(outcrop, width, height, heap_limit: heap_limit) catch _ { return none }
+  Darkroom { scene }
+}
 
 export fn Darkroom.survey(self) -> Survey {
   claim result.describes(@scene)

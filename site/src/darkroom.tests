@@ -24,7 +24,8 @@ fn stones_in(room: Darkroom, whiteness: Whiteness) -> List<List<Pixel>> {
 test "in the picture, the decoy is the grayer stone at first, and just the answer is gray at last" {
   set_time_limit(120s)
   i = each(0..5)
-  room = open(Outcrop { seed: i, station: Station.all[i], weather: Weather.all[i % 4] })
+  room = open(Outcrop { seed: i, station: Station.all[i], weather: Weather.all[i % 4] }, 20)
+    else panic("no scene")
   (answer, decoy) = (room.scene.draft.answer, room.scene.draft.decoy)
   before = stones_in(room, 0).map(pixels => Pixel.average(pixels).saturation())
   expect before[decoy] + 15 <= before[answer]

@@ -8,10 +8,17 @@ import ../itinerary { scene_count }
 import ../light { Whiteness, fully_white }
 import ../logbook { Pick }
 import ../pace { Pace }
+import ../search { Search }
 import ../survey { Survey }
 import ./briefing { Briefing }
 import ./debriefing { Debriefing }
 import ./stones { Markers, Targets }
+
+// An outcrop always gives the same result, so a reload won't help one that has no scene.
+table Trouble | message: Str {
+  not_loaded  | "The scene couldn't be loaded. Reload the page to try again."
+  not_found   | "No fair heap of stones could be found here. Choose Start over to take another route."
+}
 
 // Waits for the next frame, and gives its time in milliseconds.
 fn next_frame() -> Int { (await Window.next_frame()).to_int_clamped() }
@@ -19,7 +26,7 @@ fn next_frame() -> Int { (await Window.next_frame()).to_int_clamped() }
 pub view Fieldwork(outcrop: Outcrop, scene: Int, pick: Pick?, is_current: Bool) {
   // This is none until the first picture has been drawn.
   var survey: Survey? = none
-  var has_failed = false
+  var trouble: Trouble? = none
   var whiteness: Whiteness = 0
   var is_revealed = false
 
@@ -27,14 +34,15 @@ pub view Fieldwork(outcrop: Outcrop, scene: Int, pick: Pick?, is_current: Bool) 
   live sky_name = if @is_sky_known { outcrop.weather.title } else { "Unknown sky" }
 
   // Draws the scene again whenever the light has changed. A slow device skips the steps between.
-  fn keep_drawing(canvas: HTMLCanvasElement) {
-    pen = canvas.get_context("2d") else return
-    wanted = outcrop
-    var room = await worker.keep(() => darkroom.open(wanted)) else return
-    found = await room.run(it => it.survey())
+  // It returns only if there's no scene to draw.
+  fn keep_drawing(canvas: HTMLCanvasElement) -> Trouble {
+    pen = canvas.get_context("2d") else return :not_loaded
+    (wanted, heap_limit) = (outcrop, Search.heap_limit())
+    var room = await worker.keep(() => darkroom.open(wanted, heap_limit)) else return :not_loaded
+    found = await room.run(it => it?.survey()) else return :not_found
     loop {
       drawn = @whiteness
-      bytes = await room.run(it => it.picture(drawn))
+      bytes = await room.run(it => it?.picture(drawn)) else return :not_found
       pen.put_image_data(ImageData(Uint8ClampedArray(bytes), darkroom.width), 0, 0)
       if @survey is none { @survey = found }
       await until @whiteness != drawn
@@ -62,10 +70,7 @@ pub view Fieldwork(outcrop: Outcrop, scene: Int, pick: Pick?, is_current: Bool) 
         height={darkroom.height}
         role="img"
         aria-label="A heap of stones under {outcrop.light_description()}"
-        on.mount={
-          await keep_drawing(element)
-          @has_failed = true
-        }
+        on.mount={@trouble = await keep_drawing(element)}
       ></canvas>
       if @survey is some(survey) {
         if pick is some(made) {
@@ -73,15 +78,13 @@ pub view Fieldwork(outcrop: Outcrop, scene: Int, pick: Pick?, is_current: Bool) 
         } else if is_current {
           <Targets survey={survey} on.pick={expedition.record(scene, survey.pick(value))}/>
         }
-      } else if @has_failed {
-        <p class="notice" role="alert">
-          "The scene couldn't be loaded. Reload the page to try again."
-        </p>
+      } else if @trouble is some(trouble) {
+        <p class="notice" role="alert">{trouble.message}</p>
       } else {
         <p class="notice" role="status">"Walking to the outcrop…"</p>
       }
     </div>
-    if is_current {
+    if is_current and @trouble is none {
       <div class="panel">
         <p class="eyebrow">"Scene {scene + 1} of {scene_count} · {@sky_name}"</p>
         if @is_revealed and @survey is some(survey) and pick is some(made) {

@@ -1,0 +1,46 @@
+import test_tabs { css, role, wait }
+import ./playing { book_with, open_with, pick_and_watch, seed }
+
+// The searches in `barren`, counting from 0, give up at once.
+shared type ShortSearch { barren: List<Int>, begun: Int = 0 }
+
+ShortSearch is Search {
+  fn heap_limit(edit self) -> Size {
+    @begun += 1
+    if @barren.has(@begun - 1) { 0 } else { usual_heap_limit }
+  }
+}
+
+const no_heap =
+  "No fair heap of stones could be found here. Choose Start over to take another route."
+
+test "a scene that can't be found says so, and starting over finds another"
+    with test_tabs, Search = ShortSearch { barren: [0] } {
+  set_time_limit(120s)
+  tab = open_with(book_with(List.filled(14, i16(0))))
+  expect tab.texts(role(:alert)) == [no_heap]
+  expect tab.count(css(".target")) == 0 and tab.texts(css("main")) == [no_heap]
+  tab.click("Start over")
+  tab.click("Erase my picks")
+  wait(1s)
+  expect tab.texts(role(:alert)).is_empty() and tab.count(css(".target")) == 12
+}
+
+test "the next scene's trouble waits until the player gets there"
+    with test_tabs, Search = ShortSearch { barren: [1] } {
+  set_time_limit(120s)
+  tab = open_with(book_with(List.filled(13, i16(0))))
+  pick_and_watch(tab, 1)
+  expect tab.texts(role(:alert)).is_empty()
+  tab.click("Next scene")
+  expect tab.texts(role(:alert)) == [no_heap] and tab.count(css(".trail .swatch")) == 14
+}
+
+test "no reveal is promised for a scene that isn't there"
+    with test_tabs, Search = ShortSearch { barren: [0] } {
+  var book = book_with(List.filled(14, i16(0)))
+  book.record(seed, 14, book.picks[0])
+  tab = open_with(book)
+  wait(6s)
+  expect tab.texts(css("main")) == [no_heap]
+}
