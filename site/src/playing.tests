@@ -21,11 +21,13 @@ pub fn play_on(edit book: Logbook, corrections: [i16]) {
   }
 }
 
+pub fn open_with(book: Logbook) -> BrowserTab { open_with_text(json.encode(book)) }
+
 // Each frame of a reveal lights a million points, so the tab gets few of them.
-pub fn open_with(book: Logbook) -> BrowserTab {
+pub fn open_with_text(saved: Str) -> BrowserTab {
   tab = open_blank_tab()
   tab.set_frame_rate(2)
-  tab.store(:local, "logbook", json.encode(book))
+  tab.store(:local, "logbook", saved)
   tab.visit("/")
   wait(1s)
   tab

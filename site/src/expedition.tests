@@ -1,0 +1,70 @@
+// What the player sees when the browser's storage goes wrong. In the first scene, stone 6 is gray.
+import json
+import test_tabs { css, role, wait }
+import ./playing { book_with, open_with, open_with_text, pick_and_watch, seed }
+
+with test_tabs
+
+const notice = "Your saved progress couldn't be read, so this is a new expedition."
+
+// A logbook at the third scene, with one piece of its text replaced.
+fn altered(piece: Str, replacement: Str) -> Text {
+  text = json.encode(book_with([40, 100]))
+  expect text.contains(piece)
+  text.replace(piece, replacement)
+}
+
+test "sound progress is taken up without a word" {
+  set_time_limit(120s)
+  tab = open_with_text(altered(`"scene":2`, `"scene":1`))
+  expect tab.texts(css(".eyebrow")) == ["Scene 2 of 15 · Blue dusk"]
+  expect not tab.is_visible(notice)
+}
+
+test "damaged progress is owned up to, and a new expedition starts" {
+  set_time_limit(120s)
+  tab = open_with_text(
+    each(
+      altered(`"earlier":[]}`, ""),
+      "[]",
+      altered(`"scene":2`, `"scene":3`),
+      altered(`"scene":2`, `"scene":-1`),
+      altered(`"stone":0`, `"stone":12`),
+      altered(`"earlier":[]`, `"earlier":` + json.encode(book_with([40]).picks)),
+    )
+  )
+  expect tab.texts(role(:alert)) == [notice]
+  expect tab.texts(css(".eyebrow")) == ["Scene 1 of 15 · Red dust"]
+  expect tab.count(css(".trail .swatch")) == 0 and tab.count(css(".target")) == 12
+}
+
+test "the first pick replaces damaged progress, of which a copy is kept" {
+  set_time_limit(120s)
+  tab = open_with_text("damaged")
+  outline = tab.attribute("Stone 4", "points")
+  pick_and_watch(tab, 4)
+  expect not tab.is_visible(notice) and tab.stored(:local, "logbook.unread") == "damaged"
+  tab.reload()
+  wait(7s)
+  expect tab.attribute(css(".picked"), "points") == outline and tab.is_visible("Next scene")
+}
+
+test "the verdict comes from the scene, whatever the saved pick says of itself" {
+  set_time_limit(120s)
+  var forged = Logbook(seed)
+  forged.record(seed, 0, Pick { ..book_with([100]).picks[0], stone: 3 })
+  tab = open_with(forged)
+  wait(6s)
+  expect tab.texts(css("h2")) == ["Not far enough"] and tab.texts(css(".score strong")) == ["68%"]
+}
+
+test "with storage full, the game goes on and says that it isn't saved" {
+  set_time_limit(120s)
+  tab = open_with(book_with([]))
+  tab.set_storage_full(true)
+  pick_and_watch(tab, 6)
+  expect tab.texts(css("h2")) == ["That's the gray one"]
+  tab.click("Next scene")
+  expect tab.texts(css(".eyebrow")) == ["Scene 2 of 15 · Blue dusk"]
+  expect tab.texts(role(:alert)) == ["Your changes couldn't be saved on this device. Dismiss"]
+}
