@@ -1,4 +1,5 @@
 // What one or more whole expeditions say about the cues that the player uses.
+import ./color { is_nearest }
 import ./itinerary { station_of }
 import ./logbook { Pick }
 import ./station { Cue, Station }
@@ -7,6 +8,9 @@ import ./station { Cue, Station }
 const least_telling_drop = 15
 
 pub fn picks_at(station: Station, picks: [Pick]) -> List<Pick> {
+  claim result
+    == range_list(0, picks.size).filter(i => i % 15 / 3 == Int(station)).map(i => picks[i])
+
   var found = List<Pick>()
   for scene, pick in picks {
     if station_of(scene) == station { found.push(pick) }
@@ -18,6 +22,7 @@ pub fn picks_at(station: Station, picks: [Pick]) -> List<Pick> {
 // To the nearest whole percent.
 pub fn average(picks: [Pick]) -> Int {
   require not picks.is_empty()
+  claim is_nearest(result, picks.sum(pick => Int(pick.correction)), picks.size)
 
   (2 * picks.sum(pick => Int(pick.correction)) + picks.size).floor_div(2 * picks.size)
 }

@@ -20,6 +20,12 @@ pub type Logbook {
   claim 0 <= @scene <= @picks.size <= min(@scene + 1, scene_count)
   // Only whole expeditions are kept, so a pick's position says which station it's from.
   claim @earlier.size % scene_count == 0
+  // No method changes or drops a pick, even one that's added later.
+  claim every method { is_start_of(old (@earlier + @picks), @earlier + @picks) }
+
+spec fn is_start_of(before: [Pick], after: [Pick]) -> Bool {
+  before.size <= after.size and after[..before.size] == before
+}
 
 pub Logbook is Json
 
@@ -34,6 +40,7 @@ pub fn Logbook.record(edit self, seed: u32, scene: Int, pick: Pick) {
     old (@seed == seed and @scene == scene and @picks.get(scene) is none and not @is_finished())
   claim @picks == if is_open { old @picks + [pick] } else { old @picks }
   claim every i, made in old @picks { @picks[i] == made }
+  claim @seed == old @seed and @scene == old @scene and @earlier == old @earlier
 
   if seed == @seed and scene == @scene and scene == @picks.size and scene < scene_count {
     @picks.push(pick)
@@ -42,13 +49,19 @@ pub fn Logbook.record(edit self, seed: u32, scene: Int, pick: Pick) {
 
 // Goes on to the next scene, if this one has been answered.
 pub fn Logbook.move_on(edit self) {
-  claim @picks == old @picks
+  claim @picks == old @picks and @seed == old @seed and @earlier == old @earlier
+  claim @scene == old (if @picks.get(@scene) is none { @scene } else { @scene + 1 })
 
   @scene = @picks.size
 }
 
 pub fn Logbook.set_out_again(edit self, seed: u32) {
   claim @earlier + @picks == old (@earlier + @picks)
+  claim if old @is_finished() {
+    @seed == seed and @scene == 0 and @picks.is_empty()
+  } else {
+    self == old self
+  }
 
   if @is_finished() { self = Logbook { seed, earlier: @earlier + @picks } }
 }

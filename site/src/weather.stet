@@ -12,6 +12,9 @@ pub table Weather | title: Str    | description: Str                   | sun: Co
 
 // No two scenes have quite the same light, so the answer's screen color can't be memorized.
 pub fn Weather.light(self, edit rng: Rng) -> Light {
+  // The sun and the sky are both strongly colored.
+  claim result.sun.saturation() >= 45 and result.sky.saturation() >= 45
+
   Light { sun: vary(@sun, edit rng), sky: vary(@sky, edit rng) }
 }
 
