@@ -31,7 +31,6 @@ p { margin: 0; }
   padding-block: 0.75rem;
 }
 
-.damage { margin-bottom: 0.75rem; padding: 0.5rem 1rem; border: 1px solid var(--line); border-radius: 0.5rem; text-align: center; }
 .eyebrow { color: var(--faint); font-size: 0.75rem; letter-spacing: 0.08em; text-transform: uppercase; }
 
 @media (max-width: 52rem) {

@@ -20,9 +20,6 @@ view Page() {
       <Tools/>
     </header>
     <main>
-      if expedition.is_damaged {
-        <p class="damage" role="alert">"Your saved progress couldn't be read, so this is a new expedition."</p>
-      }
       // The next scene is traced out of sight while this one is played.
       for scene, outcrop in expedition.outcrops key (book.seed, scene) {
         if book.scene <= scene <= book.scene + 1 {

@@ -1,7 +1,7 @@
 // What the player sees when the browser's storage goes wrong. In the first scene, stone 6 is gray.
 import json
 import test_tabs { css, role, wait }
-import ./playing { book_with, open_with, open_with_text, pick_and_watch, seed }
+import ./playing { book_with, open_with, open_with_text, pick_and_watch, picture, seed }
 
 with test_tabs
 
@@ -41,8 +41,9 @@ test "damaged progress is owned up to, and a new expedition starts" {
 test "the first pick replaces damaged progress, of which a copy is kept" {
   set_time_limit(120s)
   tab = open_with_text("damaged")
-  outline = tab.attribute("Stone 4", "points")
+  (outline, frame) = (tab.attribute("Stone 4", "points"), tab.bounding_box(picture))
   pick_and_watch(tab, 4)
+  expect tab.bounding_box(picture) == frame
   expect not tab.is_visible(notice) and tab.stored(:local, "logbook.unread") == "damaged"
   tab.reload()
   wait(7s)

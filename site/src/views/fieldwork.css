@@ -10,6 +10,7 @@
 canvas { display: block; width: 100%; height: auto; }
 .notice { position: absolute; inset: 0; display: grid; place-content: center; margin: 0; padding: 1rem; }
 .panel { display: flex; flex-direction: column; gap: 0.75rem; }
+.damage { padding: 0.5rem 0.75rem; border: 1px solid var(--line); border-radius: 0.5rem; }
 .onward { margin-top: auto; flex: none; }
 progress { width: 100%; }
 
