@@ -54,9 +54,6 @@ proof fn channel_never_goes_backward(amount: Thousandths, earlier: Whiteness, la
     between(amount, white_strength, later),
     white_strength,
   )
-
-  mul_monotonic(earlier, later, (white_strength - amount).abs())
-  mul_monotonic(later, fully_white, (white_strength - amount).abs())
 }
 
 spec fn is_between(start: Int, now: Int, end: Int) -> Bool {
