@@ -87,7 +87,9 @@ pub view Fieldwork(outcrop: Outcrop, scene: Int, pick: Pick?, is_current: Bool) 
     if is_current and @trouble is none {
       <div class="panel">
         if expedition.is_damaged {
-          <p class="damage" role="alert">"Your saved progress couldn't be read, so this is a new expedition."</p>
+          <p class="damage" role="alert">
+            "Your saved progress couldn't be read, so this is a new expedition."
+          </p>
         }
         <p class="eyebrow">"Scene {scene + 1} of {scene_count} · {@sky_name}"</p>
         if @is_revealed and @survey is some(survey) and pick is some(made) {
