@@ -26,3 +26,13 @@ test "several expeditions are pooled station by station" {
   picks = steady([100, 90, 50, 55, 30]) + steady([80, 10, 50, 45, 0])
   expect Station.all.map(station => average(picks_at(station, picks))) == [90, 50, 50, 50, 15]
 }
+
+test "a loss isn't blamed when it led from three wrong stones to three gray ones" {
+  expect headline(steady([140, 100, 100, 100, 100])) == "You didn't lean on any one cue"
+}
+
+test "a loss is blamed when it led from three gray stones to three wrong ones" {
+  wrong: List<i16> = each([140, 140, 140], [45, 140, 115])
+  picks = book_with(List.filled(12, i16(100)) + wrong).picks
+  expect headline(picks) == "You leaned most on the ground"
+}
