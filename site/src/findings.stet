@@ -27,8 +27,24 @@ pub fn average(picks: [Pick]) -> Int {
   (2 * picks.sum(pick => Int(pick.correction)) + picks.size).floor_div(2 * picks.size)
 }
 
+// How far from true gray the picks lay in all, whether they fell short or went too far.
+spec fn total_miss(picks: [Pick]) -> Int { picks.sum(pick => (100 - Int(pick.correction)).abs()) }
+
 // How many points the average fell between the last station with `cue` and the first without it.
 pub fn drop_without(cue: Cue, picks: [Pick]) -> Int {
+  spec had = picks_at(Station.all[Int(cue)], picks)
+  spec lacked = picks_at(Station.all[Int(cue) + 1], picks)
+
+  // It's how much farther from true gray the average pick lay, to within a point.
+  claim (
+    (result * lacked.size - total_miss(lacked)) * had.size + total_miss(had) * lacked.size
+  ).abs() <= had.size * lacked.size
+
+  // Someone who went on to find every stone lost nothing, and someone who had been finding them all
+  // gained nothing.
+  claim if every pick in lacked { pick.correction == 100 } { result <= 0 }
+  claim if every pick in had { pick.correction == 100 } { result >= 0 }
+
   before = Station.all.last_where(station => station.has(cue)) else panic("no station has it")
   after = Station.all.first_where(station => not station.has(cue)) else panic("it never goes")
   average(picks_at(before, picks)) - average(picks_at(after, picks))
@@ -36,6 +52,12 @@ pub fn drop_without(cue: Cue, picks: [Pick]) -> Int {
 
 // The cue whose loss cost most, or several if they tie. It's empty if no loss cost much.
 pub fn most_missed(picks: [Pick]) -> List<Cue> {
+  claim every cue: Cue {
+    result.has(cue)
+      == (drop_without(cue, picks) >= 15
+        and every other: Cue { drop_without(other, picks) <= drop_without(cue, picks) })
+  }
+
   Cue.all.filter(cue => {
     drop = drop_without(cue, picks)
     drop >= least_telling_drop and Cue.all.all(other => drop_without(other, picks) <= drop)
