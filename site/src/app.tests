@@ -158,13 +158,15 @@ const mixed_scores: List<i16> = [100, 100, 64, 100, 140, 39, 60, 20, 43, 80, 0, 
 
 test "the report gives each station's average, and what each cue's loss cost" {
   tab = open_with(book_with(mixed_scores))
-  expect tab.texts(css("h2")) == ["You leaned most on the highlights"]
+  expect tab.texts(css("h2")) == ["You leaned most on the ground"]
   expect tab.texts(css(".summary"))
     == ["You found 3 of 15 gray stones. On average, your eyes corrected 51% of the light's color."]
   expect tab.texts(css(".station strong")) == ["88%", "93%", "41%", "41%", "-7%"]
+
+  // On foot, the picks were 0, 40 and 61 points from gray, against 0, 0 and 36 at camp.
   expect tab.texts(css(".lessons strong"))
-    == ["Up 5 points", "Down 52 points", "No change", "Down 48 points"]
-  expect tab.texts(css(".missed h3")) == ["Without the highlights"]
+    == ["Lost 22 points", "Lost 25 points", "No change", "Lost 48 points"]
+  expect tab.texts(css(".missed h3")) == ["Without the ground"]
   expect tab.attribute(css(".station:nth-child(5) .bar"), "style") == "left: 21.5%; right: 75%;"
   expect tab.attribute(css(".station:nth-child(1) .pick:last-child"), "style") == "left: 57%;"
   last_pebble = css(".trail li:last-child .swatch:last-child")
@@ -172,6 +174,13 @@ test "the report gives each station's average, and what each cue's loss cost" {
   expect tab.count(css("[role=switch]")) == 0
   tab.resize(360, 800)
   expect not tab.overflows_horizontally(css("html"))
+}
+
+test "coming back from too far to gray is a gain, though the average falls" {
+  tab = open_with(book_with(List.filled(3, i16(140)) + List.filled(12, i16(100))))
+  expect tab.texts(css(".station strong"))[..2] == ["140%", "100%"]
+  expect tab.texts(css(".lessons strong"))[0] == "Gained 40 points"
+  expect tab.count(css(".missed")) == 0
 }
 
 test "each tag is on the stone that it names, and only neutral paint counts as found" {

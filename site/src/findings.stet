@@ -24,13 +24,24 @@ pub fn average(picks: [Pick]) -> Int {
   require not picks.is_empty()
   claim is_nearest(result, picks.sum(pick => Int(pick.correction)), picks.size)
 
-  (2 * picks.sum(pick => Int(pick.correction)) + picks.size).floor_div(2 * picks.size)
+  rounded(picks.sum(pick => Int(pick.correction)), picks.size)
 }
+
+// The average, with a pick that went too far counted like one that fell as far short.
+fn accuracy(picks: [Pick]) -> Int {
+  require not picks.is_empty()
+  claim is_nearest(result, 100 * picks.size - total_miss(picks), picks.size)
+  claim result <= 100 and if every pick in picks { pick.correction == 100 } { result == 100 }
+
+  rounded(100 * picks.size - picks.sum(pick => (100 - Int(pick.correction)).abs()), picks.size)
+}
+
+fn rounded(total: Int, count: Int) -> Int { (2 * total + count).floor_div(2 * count) }
 
 // How far from true gray the picks lay in all, whether they fell short or went too far.
 spec fn total_miss(picks: [Pick]) -> Int { picks.sum(pick => (100 - Int(pick.correction)).abs()) }
 
-// How many points the average fell between the last station with `cue` and the first without it.
+// How many points accuracy fell between the last station with `cue` and the first without it.
 pub fn drop_without(cue: Cue, picks: [Pick]) -> Int {
   spec had = picks_at(Station.all[Int(cue)], picks)
   spec lacked = picks_at(Station.all[Int(cue) + 1], picks)
@@ -47,7 +58,25 @@ pub fn drop_without(cue: Cue, picks: [Pick]) -> Int {
 
   before = Station.all.last_where(station => station.has(cue)) else panic("no station has it")
   after = Station.all.first_where(station => not station.has(cue)) else panic("it never goes")
-  average(picks_at(before, picks)) - average(picks_at(after, picks))
+  (with_it, without_it) = (accuracy(picks_at(before, picks)), accuracy(picks_at(after, picks)))
+  proof roundings_add_up(
+    100 - with_it,
+    total_miss(had),
+    had.size,
+    100 - without_it,
+    total_miss(lacked),
+    lacked.size,
+  )
+  with_it - without_it
+}
+
+// Two averages that are each within half a point have a difference that's within one.
+proof fn roundings_add_up(a: Int, a_total: Int, a_count: Int, b: Int, b_total: Int, b_count: Int) {
+  require is_nearest(a, a_total, a_count), is_nearest(b, b_total, b_count)
+  claim (((b - a) * b_count - b_total) * a_count + a_total * b_count).abs() <= a_count * b_count
+
+  mul_monotonic(2 * (a * a_count - a_total).abs(), a_count, b_count)
+  mul_monotonic(2 * (b * b_count - b_total).abs(), b_count, a_count)
 }
 
 // The cue whose loss cost most, or several if they tie. It's empty if no loss cost much.

@@ -42,8 +42,9 @@ pub view Report(book: Logbook) {
     </ul>
     <footer>
       <p>
-        "Each pebble is a stone that you picked, in white light. Three scenes to a station is a small "
-        "sample, and you learn as you go. More expeditions give a steadier reading."
+        "Each pebble is a stone that you picked, in white light. You lose points when your picks lie "
+        "farther from true gray, on either side. Three scenes to a station is a small sample, and you "
+        "learn as you go. More expeditions give a steadier reading."
       </p>
       <button class="primary" on.click={expedition.set_out_again()}>"Set out again"</button>
     </footer>
@@ -67,5 +68,5 @@ view StationScore(station: Station, picks: List<Pick>) {
 
 fn describe(drop: Int) -> Text {
   points = drop.abs().with_noun("point", "points")
-  if drop > 0 { "Down {points}" } else if drop < 0 { "Up {points}" } else { "No change" }
+  if drop > 0 { "Lost {points}" } else if drop < 0 { "Gained {points}" } else { "No change" }
 }
