@@ -271,3 +271,11 @@ test "two tabs share one expedition, and a scene takes one pick between them" {
   second.click("See your field report")
   expect first.is_visible("Field report")
 }
+
+test "on a phone that's on its side, the reveal ends with the picture still in sight" {
+  set_time_limit(120s)
+  tab = open_with(book_with(List.filled(14, i16(0))))
+  tab.resize(844, 340)
+  pick_and_watch(tab, 12)
+  expect tab.bounding_box(css(".picked")).y >= 0.0
+}
