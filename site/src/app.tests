@@ -279,3 +279,17 @@ test "on a phone that's on its side, the reveal ends with the picture still in s
   pick_and_watch(tab, 12)
   expect tab.bounding_box(css(".picked")).y >= 0.0
 }
+
+test "in any window, the picture stays put through the reveal, and Enter then goes on" {
+  set_time_limit(120s)
+  tab = open_with(book_with(List.filled(14, i16(0))))
+
+  // Two widths for each layout, in a window that's too short for the panel and one that isn't.
+  tab.resize(each(360, 740, 844, 1280), each(330, 900))
+  tab.click("Stone 1")
+  top = tab.bounding_box(picture).y
+  wait(6s)
+  expect tab.bounding_box(picture).y == top
+  tab.press("enter")
+  expect tab.is_visible("Field report")
+}
