@@ -11,12 +11,12 @@ canvas { display: block; width: 100%; height: auto; }
 .notice { position: absolute; inset: 0; display: grid; place-content: center; margin: 0; padding: 1rem; }
 .panel { display: flex; flex-direction: column; gap: 0.75rem; }
 .damage { padding: 0.5rem 0.75rem; border: 1px solid var(--line); border-radius: 0.5rem; }
-.onward { margin-top: auto; flex: none; }
 progress { width: 100%; }
+
+/* It stays in sight while the panel does. */
+.onward { position: sticky; bottom: 0.75rem; margin-top: auto; flex: none; }
 
 @media (max-width: 52rem) {
   .fieldwork:not([hidden]) { grid-template-columns: minmax(0, 140dvh); gap: 1rem; }
   .stage { margin-inline: -1rem; border-radius: 0; }
-  /* It stays in sight, so that taking the focus doesn't scroll the picture away. */
-  .onward { position: sticky; bottom: 0.75rem; }
 }
