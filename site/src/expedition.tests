@@ -1,7 +1,9 @@
 // What the player sees when the browser's storage goes wrong. In the first scene, stone 6 is gray.
 import json
-import test_tabs { css, role, wait }
-import ./playing { book_with, open_with, open_with_text, pick_and_watch, picture, seed }
+import test_tabs { css, open_tab, role, wait }
+import ./playing {
+  book_with, colors_at, stone_spots, open_with, open_with_text, pick_and_watch, picture, seed,
+}
 
 with test_tabs
 
@@ -68,4 +70,18 @@ test "with storage full, the game goes on and says that it isn't saved" {
   tab.click("Next scene")
   expect tab.texts(css(".eyebrow")) == ["Scene 2 of 15 · Blue dusk"]
   expect tab.texts(role(:alert)) == ["Your changes couldn't be saved on this device. Dismiss"]
+}
+
+test "if the site's data is cleared after a reveal, the next pick isn't made in white light" {
+  set_time_limit(120s)
+  tab = open_tab("/")
+  tab.set_frame_rate(2)
+  wait(1s)
+  spots = stone_spots(tab)
+  colored = colors_at(tab, spots)
+  pick_and_watch(tab, 1)
+  tab.store(:local, "logbook", none, is_heard: false)
+  tab.click("Next scene")
+  wait(1s)
+  expect tab.is_visible("Which stone is truly gray?") and colors_at(tab, spots) == colored
 }
