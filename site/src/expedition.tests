@@ -85,3 +85,23 @@ test "if the site's data is cleared after a reveal, the next pick isn't made in 
   wait(1s)
   expect tab.is_visible("Which stone is truly gray?") and colors_at(tab, spots) == colored
 }
+
+test "however and whenever a pick is lost, its scene is played from the start" {
+  set_time_limit(120s)
+  tab = open_tab("/")
+  tab.set_frame_rate(2)
+  wait(1s)
+  spots = stone_spots(tab)
+  colored = colors_at(tab, spots)
+  tab.click("Stone 1")
+  wait(each(2.5s, 6s))
+
+  current = json.decode<Logbook>(tab.stored(:local, "logbook") else "")
+  older = json.encode(Logbook(current.seed))
+  tab.store(:local, "logbook", each(none, some("damaged"), some(older)))
+  wait(1s)
+  expect colors_at(tab, spots) == colored
+  tab.click("Stone 2")
+  wait(1s)
+  expect tab.is_visible("Turning the light white…") and tab.count(css(".tag")) == 0
+}
