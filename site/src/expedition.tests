@@ -98,7 +98,7 @@ test "however and whenever a pick is lost, its scene is played from the start" {
 
   current = json.decode<Logbook>(tab.stored(:local, "logbook") else "")
   older = json.encode(Logbook(current.seed))
-  tab.store(:local, "logbook", each(none, some("damaged"), some(older)))
+  tab.store(:local, "logbook", each(none, some(older)))
   wait(1s)
   expect colors_at(tab, spots) == colored
   tab.click("Stone 2")

@@ -63,6 +63,14 @@ pub view Fieldwork(outcrop: Outcrop, scene: Int, pick: Pick?, is_current: Bool) 
     @is_revealed = true
   }
 
+  // A pick can be lost while its scene is showing, as when the site's data is cleared.
+  task keep_light_colored {
+    run while pick is none
+
+    @whiteness = 0
+    @is_revealed = false
+  }
+
   <section class="fieldwork" hidden={not is_current}>
     <div class="stage">
       <canvas
