@@ -105,3 +105,14 @@ test "however and whenever a pick is lost, its scene is played from the start" {
   wait(1s)
   expect tab.is_visible("Turning the light white…") and tab.count(css(".tag")) == 0
 }
+
+test "damage while the page is open loses nothing, and no new expedition is announced" {
+  set_time_limit(120s)
+  tab = open_with(book_with(List.filled(14, i16(0))))
+  tab.store(:local, "logbook", "damaged")
+  wait(1s)
+  expect tab.texts(css(".eyebrow")) == ["Scene 15 of 15 · Unknown sky"]
+  expect not tab.is_visible(notice)
+  tab.click("Stone 1")
+  expect json.decode<Logbook>(tab.stored(:local, "logbook") else "").picks.size == 15
+}
