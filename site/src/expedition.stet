@@ -8,8 +8,8 @@ var first_seed = new_seed()
 live saved = storage.slot("logbook", Logbook(@first_seed))
 pub live book = @saved.value
 
-// This lasts until the next save.
-pub live is_damaged = @saved.is_unreadable
+// This lasts until the next save. A page that was already open has its own copy, and loses nothing.
+pub live is_damaged = @saved.is_unreadable and @saved.found is none
 pub live outcrops = itinerary(@book.seed)
 
 fn new_seed() -> u32 { u32(Random.below(4_000_000_000)) }
