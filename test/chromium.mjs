@@ -1,0 +1,84 @@
+// A helper for the scripts here, which serves the built site and opens a tab in Chromium.
+import assert from "node:assert/strict";
+import { spawn } from "node:child_process";
+import { once } from "node:events";
+import { mkdtemp, readFile, rm } from "node:fs/promises";
+import { createServer } from "node:http";
+import { tmpdir } from "node:os";
+import { extname, join } from "node:path";
+import { setTimeout as sleep } from "node:timers/promises";
+
+const types = { ".html": "text/html", ".js": "text/javascript", ".wasm": "application/wasm" };
+
+// Calls `steps` with the tab. The server withholds any file whose path matches `tab.missing`.
+export async function withTab(steps) {
+  const tab = {};
+  const server = createServer(async (request, response) => {
+    const path = request.url === "/" ? "/index.html" : request.url;
+    const body = await readFile(join(process.env.SITE, path)).catch(() => null);
+    if (!body || tab.missing?.test(path)) return response.writeHead(404).end();
+    response.writeHead(200, { "content-type": types[extname(path)], "cache-control": "no-store" }).end(body);
+  });
+  await once(server.listen(0, "127.0.0.1"), "listening");
+
+  const profile = await mkdtemp(join(tmpdir(), "gray-"));
+  const chromium = spawn(
+    process.env.CHROME_PATH ?? "chromium",
+    ["--headless", "--no-sandbox", "--remote-debugging-pipe", `--user-data-dir=${profile}`],
+    { stdio: ["ignore", "ignore", "ignore", "pipe", "pipe"] },
+  );
+  const send = connect(chromium);
+
+  try {
+    const { targetId } = await send("Target.createTarget", { url: "about:blank" });
+    const { sessionId } = await send("Target.attachToTarget", { targetId, flatten: true });
+    tab.send = (method, params) => send(method, params, sessionId);
+
+    // Runs a function in the page, and gives its result.
+    tab.run = async (code, ...values) => {
+      const expression = `(${code})(...${JSON.stringify(values)})`;
+      const reply = await tab.send("Runtime.evaluate", { expression, returnByValue: true, awaitPromise: true });
+      return reply?.result.value;
+    };
+
+    // Runs it until it gives something.
+    tab.waitFor = async (code) => {
+      for (let tries = 0; tries < 600; tries++) {
+        const result = await tab.run(`() => !window.isStale && (${code})()`);
+        if (result) return result;
+        await sleep(100);
+      }
+
+      assert.fail(`this gave nothing for a minute: ${code}`);
+    };
+
+    tab.visit = async () => {
+      await tab.run(() => (window.isStale = true));
+      await tab.send("Page.navigate", { url: `http://127.0.0.1:${server.address().port}/` });
+    };
+
+    await steps(tab);
+  } finally {
+    send("Browser.close");
+    await once(chromium, "exit");
+    server.close();
+    await rm(profile, { recursive: true, force: true, maxRetries: 5 });
+  }
+}
+
+// Chromium's DevTools protocol, in which each message is JSON and ends with a zero byte.
+function connect(chromium) {
+  const waiting = new Map();
+  let unread = "";
+  chromium.stdio[4].setEncoding("utf8").on("data", (text) => {
+    const messages = (unread + text).split("\0");
+    unread = messages.pop();
+    for (const { id, result } of messages.map((message) => JSON.parse(message))) waiting.get(id)?.(result);
+  });
+
+  return (method, params, sessionId) => {
+    const id = waiting.size + 1;
+    chromium.stdio[3].write(JSON.stringify({ id, method, params, sessionId }) + "\0");
+    return new Promise((resolve) => waiting.set(id, resolve));
+  };
+}
