@@ -44,3 +44,12 @@ test "no reveal is promised for a scene that isn't there"
   wait(6s)
   expect tab.texts(css("main")) == [no_heap]
 }
+
+test "a player whose scene can't be found goes on without erasing their picks"
+    with test_tabs, Search = ShortSearch { barren: [0] } {
+  set_time_limit(120s)
+  tab = open_with(book_with(List.filled(14, i16(0))))
+  tab.click(css("main button"))
+  wait(1s)
+  expect tab.count(css(".target")) == 12 and tab.count(css(".trail .swatch")) == 14
+}
