@@ -1,5 +1,5 @@
 #!/usr/bin/env node
-// Opens the built site in Chromium while one of its files can't be fetched, and then again
+// Opens the built site in Chromium while one of its files can't be fetched, and then goes on
 // once it can be. A page test has no real worker, so it can't show this.
 import assert from "node:assert/strict";
 import { withTab } from "./chromium.mjs";
@@ -12,13 +12,21 @@ function outcome() {
 }
 
 await withTab(async (tab) => {
-  for (tab.missing of [/worker.*\.js$/, /\.wasm$/]) {
+  for (const missing of [/worker.*\.js$/, /\.wasm$/]) {
+    tab.missing = missing;
     await tab.visit();
     const alert = "The scene couldn't be loaded. Reload the page to try again.";
-    assert.deepEqual(await tab.waitFor(outcome), { alerts: [alert], stones: 0 }, `without ${tab.missing}`);
+    assert.deepEqual(await tab.waitFor(outcome), { alerts: [alert], stones: 0 }, `without ${missing}`);
+
+    // A reload would lose any progress that couldn't be saved, so there has to be another way on.
+    tab.missing = undefined;
+    await tab.run(async () => {
+      document.querySelector(".fieldwork:not([hidden]) button")?.click();
+      await new Promise(requestAnimationFrame);
+    });
+    assert.deepEqual(await tab.waitFor(outcome), { alerts: [], stones: 12 }, `with ${missing} back`);
   }
 
-  tab.missing = undefined;
   await tab.visit();
   assert.deepEqual(await tab.waitFor(outcome), { alerts: [], stones: 12 });
 });

@@ -1,4 +1,8 @@
 import test_tabs { css, role, wait }
+import ./compose { compose }
+import ./darkroom
+import ./itinerary { itinerary }
+import ./outline { Outline }
 import ./playing { book_with, open_with, pick_and_watch, seed }
 
 // The searches in `barren`, counting from 0, give up at once.
@@ -52,4 +56,22 @@ test "a player whose scene can't be found goes on without erasing their picks"
   tab.click(css("main button"))
   wait(1s)
   expect tab.count(css(".target")) == 12 and tab.count(css(".trail .swatch")) == 14
+}
+
+// Since every search is cut short, only one that goes farther than the first can succeed.
+test "going on finds the outcrop's own scene and keeps the logbook, before a pick or after it"
+    with test_tabs, Search = ShortSearch { barren: [0, 1, 2] } {
+  set_time_limit(120s)
+  var book = book_with(List.filled(14, i16(0)))
+  is_picked = each(false, true)
+  if is_picked { book.record(seed, 14, book.picks[0]) }
+  tab = open_with(book)
+  saved = tab.stored(:local, "logbook")
+  tab.press_in(css("main button"), "enter")
+  wait(1s)
+
+  plate = compose(itinerary(seed)[14], darkroom.width, darkroom.height).draft.plate
+  points = Outline.around(plate, 0).corners.map(it => "{it.x},{it.y}").join(" ")
+  expect tab.attribute(if is_picked { css(".picked") } else { "Stone 1" }, "points") == points
+  expect tab.stored(:local, "logbook") == saved and tab.texts(role(:alert)).is_empty()
 }
