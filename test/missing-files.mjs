@@ -15,13 +15,13 @@ await withTab(async (tab) => {
   for (const missing of [/worker.*\.js$/, /\.wasm$/]) {
     tab.missing = missing;
     await tab.visit();
-    const alert = "The scene couldn't be loaded. Reload the page to try again.";
+    const alert = "The scene couldn't be loaded. Try again, or reload the page.";
     assert.deepEqual(await tab.waitFor(outcome), { alerts: [alert], stones: 0 }, `without ${missing}`);
 
     // A reload would lose any progress that couldn't be saved, so there has to be another way on.
     tab.missing = undefined;
     await tab.run(async () => {
-      document.querySelector(".fieldwork:not([hidden]) button")?.click();
+      document.querySelector(".fieldwork:not([hidden]) button").click();
       await new Promise(requestAnimationFrame);
     });
     assert.deepEqual(await tab.waitFor(outcome), { alerts: [], stones: 12 }, `with ${missing} back`);

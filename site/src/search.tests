@@ -15,15 +15,14 @@ ShortSearch is Search {
   }
 }
 
-const no_heap =
-  "No fair heap of stones could be found here. Choose Start over to take another route."
+const no_heap = "No fair heap of stones has turned up here yet."
 
 test "a scene that can't be found says so, and starting over finds another"
     with test_tabs, Search = ShortSearch { barren: [0] } {
   set_time_limit(120s)
   tab = open_with(book_with(List.filled(14, i16(0))))
   expect tab.texts(role(:alert)) == [no_heap]
-  expect tab.count(css(".target")) == 0 and tab.texts(css("main")) == [no_heap]
+  expect tab.count(css(".target")) == 0 and tab.texts(css("main")) == ["{no_heap} Try again"]
   tab.click("Start over")
   tab.click("Erase my picks")
   wait(1s)
@@ -46,14 +45,14 @@ test "no reveal is promised for a scene that isn't there"
   book.record(seed, 14, book.picks[0])
   tab = open_with(book)
   wait(6s)
-  expect tab.texts(css("main")) == [no_heap]
+  expect tab.texts(css("main")) == ["{no_heap} Try again"]
 }
 
 test "a player whose scene can't be found goes on without erasing their picks"
     with test_tabs, Search = ShortSearch { barren: [0] } {
   set_time_limit(120s)
   tab = open_with(book_with(List.filled(14, i16(0))))
-  tab.click(css("main button"))
+  tab.click("Try again")
   wait(1s)
   expect tab.count(css(".target")) == 12 and tab.count(css(".trail .swatch")) == 14
 }
@@ -67,7 +66,7 @@ test "going on finds the outcrop's own scene and keeps the logbook, before a pic
   if is_picked { book.record(seed, 14, book.picks[0]) }
   tab = open_with(book)
   saved = tab.stored(:local, "logbook")
-  tab.press_in(css("main button"), "enter")
+  tab.press_in("Try again", "enter")
   wait(1s)
 
   plate = compose(itinerary(seed)[14], darkroom.width, darkroom.height).draft.plate

@@ -8,7 +8,7 @@
 
 .stage { position: relative; align-self: start; overflow: hidden; border-radius: 0.5rem; background: black; }
 canvas { display: block; width: 100%; height: auto; }
-.notice { position: absolute; inset: 0; display: grid; place-content: center; margin: 0; padding: 1rem; }
+.notice { position: absolute; inset: 0; display: grid; gap: 1rem; place-content: center; justify-items: center; margin: 0; padding: 1rem; }
 .panel { display: flex; flex-direction: column; gap: 0.75rem; }
 .damage { padding: 0.5rem 0.75rem; border: 1px solid var(--line); border-radius: 0.5rem; }
 progress { width: 100%; }

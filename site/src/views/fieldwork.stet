@@ -1,7 +1,7 @@
 // One scene, from the first look to the end of its reveal.
 import browser
 import worker
-import ../compose { Outcrop }
+import ../compose { Outcrop, usual_heap_limit }
 import ../darkroom
 import ../expedition
 import ../itinerary { scene_count }
@@ -14,10 +14,9 @@ import ./briefing { Briefing }
 import ./debriefing { Debriefing }
 import ./stones { Markers, Targets }
 
-// An outcrop always gives the same result, so a reload won't help one that has no scene.
 table Trouble | message: Str {
-  not_loaded  | "The scene couldn't be loaded. Reload the page to try again."
-  not_found   | "No fair heap of stones could be found here. Choose Start over to take another route."
+  not_loaded  | "The scene couldn't be loaded. Try again, or reload the page."
+  not_found   | "No fair heap of stones has turned up here yet."
 }
 
 // Waits for the next frame, and gives its time in milliseconds.
@@ -27,6 +26,7 @@ pub view Fieldwork(outcrop: Outcrop, scene: Int, pick: Pick?, is_current: Bool) 
   // This is none until the first picture has been drawn.
   var survey: Survey? = none
   var trouble: Trouble? = none
+  var retries = 0
   var whiteness: Whiteness = 0
   var is_revealed = false
 
@@ -37,7 +37,9 @@ pub view Fieldwork(outcrop: Outcrop, scene: Int, pick: Pick?, is_current: Bool) 
   // It returns only if there's no scene to draw.
   fn keep_drawing(canvas: HTMLCanvasElement) -> Trouble {
     pen = canvas.get_context("2d") else return :not_loaded
-    (wanted, heap_limit) = (outcrop, Search.heap_limit())
+
+    // An outcrop's heaps always come in one order, so a retry has to go farther down the list.
+    (wanted, heap_limit) = (outcrop, Search.heap_limit() + @retries * usual_heap_limit)
     var room = await worker.keep(() => darkroom.open(wanted, heap_limit)) else return :not_loaded
     found = await room.run(it => it?.survey()) else return :not_found
     loop {
@@ -47,6 +49,12 @@ pub view Fieldwork(outcrop: Outcrop, scene: Int, pick: Pick?, is_current: Bool) 
       if @survey is none { @survey = found }
       await until @whiteness != drawn
     }
+  }
+
+  // This replaces the canvas, which starts its drawing again.
+  fn try_again() {
+    @trouble = none
+    @retries += 1
   }
 
   task turn_light_white {
@@ -74,6 +82,7 @@ pub view Fieldwork(outcrop: Outcrop, scene: Int, pick: Pick?, is_current: Bool) 
   <section class="fieldwork" hidden={not is_current}>
     <div class="stage">
       <canvas
+        key={@retries}
         width={darkroom.width}
         height={darkroom.height}
         role="img"
@@ -87,7 +96,10 @@ pub view Fieldwork(outcrop: Outcrop, scene: Int, pick: Pick?, is_current: Bool) 
           <Targets survey={survey} on.pick={expedition.record(scene, survey.pick(value))}/>
         }
       } else if @trouble is some(trouble) {
-        <p class="notice" role="alert">{trouble.message}</p>
+        <div class="notice">
+          <p role="alert">{trouble.message}</p>
+          <button on.click={try_again()}>"Try again"</button>
+        </div>
       } else {
         <p class="notice" role="status">"Walking to the outcrop…"</p>
       }
