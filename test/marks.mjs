@@ -1,0 +1,59 @@
+#!/usr/bin/env node
+// Checks in screenshots that the mark on a stone can be seen. A page test can read the canvas, but
+// not what's drawn over it.
+import assert from "node:assert/strict";
+import { withTab } from "./chromium.mjs";
+
+// Looks outward from the middle of an element. Gives the share of directions that cross a black line
+// which wasn't there before, and which has something lit on its far side to stand out from.
+async function shareMarked(selector, ...screenshots) {
+  const [before, after] = await Promise.all(screenshots.map(async (base64) => {
+    const image = await createImageBitmap(new Blob([Uint8Array.from(atob(base64), (it) => it.charCodeAt(0))]));
+    const pen = new OffscreenCanvas(image.width, image.height).getContext("2d", { willReadFrequently: true });
+    pen.drawImage(image, 0, 0);
+    return ([x, y]) => Math.max(...pen.getImageData(x, y, 1, 1).data.slice(0, 3));
+  }));
+
+  const box = document.querySelector(selector).getBoundingClientRect();
+  const angles = Array.from({ length: 24 }, (_, i) => (i * Math.PI) / 12);
+  const marked = angles.filter((angle) => {
+    const ray = Array.from({ length: Math.max(box.width, box.height) }, (_, step) => [
+      box.x + box.width / 2 + step * Math.cos(angle),
+      box.y + box.height / 2 + step * Math.sin(angle),
+    ]);
+    const line = ray.findIndex((point) => before(point) > 30 && after(point) < 10);
+    return line >= 0 && ray.slice(line, line + 10).some((point) => after(point) > 30);
+  });
+
+  return marked.length / angles.length;
+}
+
+await withTab(async (tab) => {
+  const screenshot = async () => (await tab.send("Page.captureScreenshot", { optimizeForSpeed: true })).data;
+
+  async function press(key, windowsVirtualKeyCode) {
+    for (const type of ["keyDown", "keyUp"]) await tab.send("Input.dispatchKeyEvent", { type, key, windowsVirtualKeyCode });
+  }
+
+  async function goToScene(scene) {
+    const pick = { stone: 0, correction: 0, is_gray: false, color: { red: 90, green: 120, blue: 150 } };
+    const book = { seed: 2027, scene, picks: Array(scene).fill(pick), earlier: [] };
+    await tab.run((text) => localStorage.setItem("logbook", text), JSON.stringify(book));
+    await tab.visit();
+    await tab.waitFor(() => document.activeElement.ariaLabel === "Pick a stone");
+  }
+
+  async function expectMark(selector, unmarked, what) {
+    const share = await tab.run(shareMarked, selector, unmarked, await screenshot());
+    assert.ok(share >= 0.75, `${what}: only ${Math.round(share * 100)}% of its mark can be seen`);
+  }
+
+  await tab.send("Emulation.setDeviceMetricsOverride", { width: 1280, height: 800, deviceScaleFactor: 1, mobile: false });
+  await tab.visit();
+  await tab.waitFor(() => document.querySelector("main") !== null);
+
+  await goToScene(12);
+  const unmarked = await screenshot();
+  await press("Tab", 9);
+  await expectMark(":focus", unmarked, "the first stone on the cloth");
+});
