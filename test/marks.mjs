@@ -52,8 +52,17 @@ await withTab(async (tab) => {
   await tab.visit();
   await tab.waitFor(() => document.querySelector("main") !== null);
 
-  await goToScene(12);
-  const unmarked = await screenshot();
-  await press("Tab", 9);
-  await expectMark(":focus", unmarked, "the first stone on the cloth");
+  // Each station has a different ground behind its stones.
+  for (const scene of [0, 3, 6, 9, 12]) {
+    await goToScene(scene);
+    const unmarked = await screenshot();
+    for (let stone = 1; stone <= 12; stone++) {
+      await press("Tab", 9);
+      await expectMark(":focus", unmarked, `scene ${scene + 1}, with the focus on stone ${stone}`);
+    }
+
+    await press("Enter", 13);
+    await tab.waitFor(() => document.querySelector(".picked") !== null);
+    await expectMark(".picked", unmarked, `scene ${scene + 1}, with stone 12 picked`);
+  }
 });
