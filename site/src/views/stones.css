@@ -1,12 +1,15 @@
 svg { position: absolute; inset: 0; width: 100%; height: 100%; outline: none; }
 polygon { fill: transparent; stroke-width: 4; stroke-linejoin: round; outline: none; }
 .target { cursor: pointer; -webkit-tap-highlight-color: transparent; }
-.target:focus-visible { stroke: black; stroke-width: 7; }
-.picked { stroke: black; }
 .answer { stroke: white; }
 
+/* A black line goes inside its stone, since one along the edge would vanish on the black cloth. */
+.ring { scale: 0.84; transform-box: fill-box; transform-origin: center; pointer-events: none; }
+.picked { stroke: black; }
+.target:focus-visible + .ring { stroke: black; stroke-width: 7; }
+
 @media (hover: hover) {
-  .target:hover { stroke: black; }
+  .target:hover + .ring { stroke: black; }
 }
 
 /* A tag hangs below its stone's middle, to leave the color in view. */

@@ -14,9 +14,10 @@ pub view Targets(survey: Survey, on.pick: Stone) {
     autofocus
   >
     for stone in 0..stone_count {
+      shape = points(survey.specimens[stone].outline)
       <polygon
         class="target"
-        points={points(survey.specimens[stone].outline)}
+        points={shape}
         role="button"
         tabindex="0"
         aria-label="Stone {stone + 1}"
@@ -24,13 +25,14 @@ pub view Targets(survey: Survey, on.pick: Stone) {
         on.keydown.enter={on.pick(stone)}
         on.keydown.space.prevent={on.pick(stone)}
       />
+      <polygon class="ring" points={shape}/>
     }
   </svg>
 }
 
 pub view Markers(survey: Survey, picked: Stone, is_revealed: Bool) {
   <svg viewBox="0 0 {darkroom.width} {darkroom.height}" aria-hidden="true">
-    <polygon class="picked" points={points(survey.specimens[picked].outline)}/>
+    <polygon class="ring picked" points={points(survey.specimens[picked].outline)}/>
     if is_revealed {
       <polygon class="answer" points={points(survey.specimens[survey.answer].outline)}/>
     }
