@@ -3,6 +3,7 @@ import test_tabs { BrowserTab, css, open_tab, wait }
 import ./compose { compose }
 import ./darkroom
 import ./itinerary { itinerary }
+import ./logbook { Logbook }
 import ./playing {
   book_with, colors_at, nearest_to, open_with, pick_and_watch, picture, play_on, seed, spread,
   stone_spots,
@@ -206,6 +207,22 @@ test "each tag is on the stone that it names, and only neutral paint counts as f
   expect tab.is_visible("That's the decoy") == (picked == draft.decoy)
   tab.click("See your field report")
   expect tab.has_text(css(".summary"), "You found {found} of 15 gray stones.")
+}
+
+test "a tag doesn't slip onto the stone in front of its own" {
+  set_time_limit(120s)
+
+  // In this heap, the decoy hides the foot of the gray stone.
+  var book = Logbook(270)
+  play_on(edit book, List.filled(14, i16(0)))
+  draft = compose(itinerary(book.seed)[14], darkroom.width, darkroom.height).draft
+  tab = open_with(book)
+  tab.resize(each(390, 1700), 896)
+  pick_and_watch(tab, 4)
+  (frame, tag) = (tab.bounding_box(picture), tab.bounding_box(css(".tag.gray")))
+  x = ((tag.x + tag.width / 2.0 - frame.x) * 1200.0 / frame.width).to_int_clamped()
+  y = ((tag.y + tag.height / 2.0 - frame.y) * 800.0 / frame.height).to_int_clamped()
+  expect draft.plate.samples[y * 1200 + x].surface == draft.answer
 }
 
 test "an earlier expedition can be pooled with this one" {

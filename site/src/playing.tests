@@ -16,7 +16,7 @@ pub fn book_with(corrections: [i16]) -> Logbook {
 pub fn play_on(edit book: Logbook, corrections: [i16]) {
   for scene, correction in corrections {
     color = Pixel { red: u8(scene), green: 120, blue: 150 }
-    book.record(seed, scene, Pick { stone: 0, correction, is_gray: correction == 100, color })
+    book.record(book.seed, scene, Pick { stone: 0, correction, is_gray: correction == 100, color })
     book.move_on()
   }
 }
