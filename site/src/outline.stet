@@ -4,17 +4,28 @@ import ./plate { Plate, Stone }
 
 pub data Point { x: Int, y: Int }
 
-pub data Outline { center: Point, corners: List<Point> }
+pub spec fn Point.is_on(self, plate: Plate, stone: Stone) -> Bool {
+  0 <= @x < plate.width
+    and 0 <= @y < plate.height
+    and plate.samples[@y * plate.width + @x].surface == stone
+}
+
+// The stone's tag is centered on `tag`.
+pub data Outline { tag: Point, corners: List<Point> }
 
 const corner_count = 72
 
 pub fn Outline.around(plate: Plate, stone: Stone) -> Outline {
+  claim result.tag.is_on(plate, stone)
+
   center = center_of(plate, stone)
   corners = List.filled_by(
     corner_count,
     i => farthest(plate, stone, center, tau * F64(i) / F64(corner_count)),
   )
-  Outline { center, corners }
+
+  // A tag hangs below its stone's middle, to leave the color in view.
+  Outline { tag: Point { x: center.x, y: center.y + plate.width / 40 }, corners }
 }
 
 fn center_of(plate: Plate, stone: Stone) -> Point {

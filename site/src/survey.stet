@@ -16,6 +16,9 @@ pub data Survey { specimens: List<Specimen>, answer: Stone, decoy: Stone }
 
 pub fn Survey.new(scene: Scene) -> Survey {
   claim result.describes(scene)
+  claim every stone, specimen in result.specimens {
+    specimen.outline.tag.is_on(scene.draft.plate, stone)
+  }
 
   // The swatches and figures that are shown after the reveal bear the rules out.
   claim result.specimens[result.answer].revealed.is_gray()

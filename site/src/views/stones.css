@@ -12,12 +12,10 @@ polygon { fill: transparent; stroke-width: 4; stroke-linejoin: round; outline: n
   .target:hover + .ring { stroke: black; }
 }
 
-/* A tag hangs below its stone's middle, to leave the color in view. */
 .tag {
   position: absolute;
-  margin-top: calc(3% - 1.2em);
   padding: 0.1em 0.6em;
-  translate: -50%;
+  translate: -50% -50%;
   border-radius: 1em;
   background: black;
   color: white;

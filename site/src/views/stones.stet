@@ -39,12 +39,12 @@ pub view Markers(survey: Survey, picked: Stone, is_revealed: Bool) {
   </svg>
   if is_revealed {
     for stone in survey.notable(picked) {
-      center = survey.specimens[stone].outline.center
+      spot = survey.specimens[stone].outline.tag
       <span
         class="tag"
         class.gray={stone == survey.answer}
-        style.left="{F64(center.x * 100) / F64(darkroom.width)}%"
-        style.top="{F64(center.y * 100) / F64(darkroom.height)}%"
+        style.left="{F64(spot.x * 100) / F64(darkroom.width)}%"
+        style.top="{F64(spot.y * 100) / F64(darkroom.height)}%"
       >
         {survey.name_of(stone, picked)}
       </span>
