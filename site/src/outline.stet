@@ -24,8 +24,24 @@ pub fn Outline.around(plate: Plate, stone: Stone) -> Outline {
     i => farthest(plate, stone, center, tau * F64(i) / F64(corner_count)),
   )
 
-  // A tag hangs below its stone's middle, to leave the color in view.
-  Outline { tag: Point { x: center.x, y: center.y + plate.width / 40 }, corners }
+  // A tag hangs halfway down to its stone's foot, to leave the color in view.
+  foot = farthest(plate, stone, center, tau / 4.0)
+  Outline { tag: nearest(plate, stone, Point { x: center.x, y: (center.y + foot.y) / 2 }), corners }
+}
+
+// The stone's own pixel that's nearest to `aim`.
+fn nearest(plate: Plate, stone: Stone, aim: Point) -> Point {
+  claim result.is_on(plate, stone)
+
+  var own = List<Point>()
+  for y in 0..plate.height {
+    for x in 0..plate.width {
+      if plate.samples[y * plate.width + x].surface == stone { own.push(Point { x, y }) }
+    }
+  }
+
+  own.min_by(it => (it.x - aim.x).abs() + (it.y - aim.y).abs())
+    else panic("a stone is out of sight")
 }
 
 fn center_of(plate: Plate, stone: Stone) -> Point {
