@@ -1,8 +1,10 @@
-// What the player sees when the browser's storage goes wrong. In the first scene, stone 6 is gray.
+// What's saved, and what the player sees when the browser's storage goes wrong. In the first scene,
+// stone 6 is gray.
 import json
 import test_tabs { css, open_tab, role, wait }
 import ./playing {
-  book_with, colors_at, stone_spots, open_with, open_with_text, pick_and_watch, picture, seed,
+  book_with, colors_at, stone_spots, open_with, open_with_text, pick_and_watch, play_on, picture,
+  seed,
 }
 
 with test_tabs
@@ -21,6 +23,18 @@ test "sound progress is taken up without a word" {
   tab = open_with_text(altered(`"scene":2`, `"scene":1`))
   expect tab.texts(css(".eyebrow")) == ["Scene 2 of 15 · Blue dusk"]
   expect not tab.is_visible(notice)
+}
+
+test "setting out again saves every pick so far, and takes a new route" {
+  set_time_limit(120s)
+  var finished = book_with(List.filled(15, i16(40)))
+  finished.set_out_again(seed)
+  play_on(edit finished, List.filled(15, i16(70)))
+  tab = open_with(finished)
+  tab.click("Set out again")
+  next = json.decode<Logbook>(tab.stored(:local, "logbook") else "")
+  expect next.earlier.map(it => Int(it.correction)) == List.filled(15, 40) + List.filled(15, 70)
+  expect next.picks.is_empty() and next.seed != seed
 }
 
 test "damaged progress is owned up to, and a new expedition starts" {
