@@ -74,9 +74,6 @@ pub fn drop_without(cue: Cue, picks: [Pick]) -> Int {
 proof fn roundings_add_up(a: Int, a_total: Int, a_count: Int, b: Int, b_total: Int, b_count: Int) {
   require is_nearest(a, a_total, a_count), is_nearest(b, b_total, b_count)
   claim (((b - a) * b_count - b_total) * a_count + a_total * b_count).abs() <= a_count * b_count
-
-  mul_monotonic(2 * (a * a_count - a_total).abs(), a_count, b_count)
-  mul_monotonic(2 * (b * b_count - b_total).abs(), b_count, a_count)
 }
 
 // The cue whose loss cost most, or several if they tie. It's empty if no loss cost much.
