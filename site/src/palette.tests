@@ -22,6 +22,13 @@ test "the paints keep the rules, and the decoy comes out gray" (weather: Weather
   expect channels[2] - channels[0] <= 1
 }
 
+test "the decoy comes out gray even if the fourth round of canceling overshoots" {
+  draft = painted(:red_dust, 2_710_151_166)
+  color = draft.screen_color(draft.decoy, draft.light) else panic("the decoy is out of sight")
+  channels = [color.red, color.green, color.blue].sorted()
+  expect channels[2] - channels[0] <= 1
+}
+
 test "a blind guess averages 50%, and only the answer scores 100%" (weather: Weather, seed: u32) {
   draft = painted(weather, seed)
   scores = draft.paints[..stone_count].map(it => correction(it, draft.paints[draft.decoy]))
