@@ -42,6 +42,15 @@ pub Pixel is Json
 
 pub spec fn Pixel.is_gray(self) -> Bool { @red == @green and @green == @blue }
 
+// Paints are rounded to thousandths, which can tip a channel into the next byte.
+pub fn Pixel.is_all_but_gray(self) -> Bool {
+  claim result == every a in [@red, @green, @blue] {
+    every b in [@red, @green, @blue] { Int(a) - Int(b) <= 1 }
+  }
+
+  max(@red, max(@green, @blue)) - min(@red, min(@green, @blue)) <= 1
+}
+
 pub fn Pixel.saturation(self) -> Int {
   claim is_saturation(result, [Int(@red), Int(@green), Int(@blue)])
   claim (result == 0) == @is_gray()

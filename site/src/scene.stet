@@ -27,6 +27,8 @@ pub type Scene { pub readonly draft: Draft }
   claim @draft.screen_color(@draft.decoy, @draft.light) is some(decoy)
     and @draft.screen_color(@draft.answer, @draft.light) is some(answer)
     and decoy.saturation() + 15 <= answer.saturation()
+  // The page says that the decoy comes out gray, and scores every pick from there.
+  claim @draft.screen_color(@draft.decoy, @draft.light) is some(decoy) and decoy.is_all_but_gray()
   claim every sample in @draft.plate.samples {
     @draft.shade(sample, @draft.light) is not none and @draft.shade(sample, white) is not none
   }
