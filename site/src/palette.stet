@@ -50,14 +50,17 @@ fn pair(reach: F64, aside: F64 = 0.0) -> List<Rung> {
 }
 
 // The tint of a paint that makes `stone` gray on the screen, highlights and all. Each round takes
-// away whatever tint still shows.
+// away whatever tint still shows. Four nearly always settle it, but a byte's rounding can mislead
+// one.
 fn canceling_tint(plate: Plate, stone: Stone, light: Light, lightness: F64) -> Tint? {
   var tint = Tint {}
-  for _ in 0..4 {
-    tint -= Tint.of_pixel(try plate.screen_color(stone, try tint.paint(lightness), light))
+  for round in 0..12 {
+    shown = try plate.screen_color(stone, try tint.paint(lightness), light)
+    if round >= 4 and shown.is_all_but_gray() { return tint }
+    tint -= Tint.of_pixel(shown)
   }
 
-  tint
+  none
 }
 
 // The soil differs from place to place, so matching a stone to the ground is only a rough guide.

@@ -147,5 +147,5 @@ fn Draft.is_displayable(self) -> Bool {
 fn Draft.has_decoy(self) -> Bool {
   decoy = @screen_color(@decoy, @light) else return false
   answer = @screen_color(@answer, @light) else return false
-  decoy.saturation() + decoy_margin <= answer.saturation()
+  decoy.is_all_but_gray() and decoy.saturation() + decoy_margin <= answer.saturation()
 }

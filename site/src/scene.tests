@@ -48,6 +48,12 @@ test "a decoy that's no grayer on the screen than the answer is rejected" {
   expect Scene.approve(Draft { ..fair_draft(), light: white }) fails Rejection.no_decoy
 }
 
+test "a decoy that's grayer than the answer, but isn't gray, is rejected" {
+  var draft = fair_draft()
+  draft.paints[7] = Color(210, 400, 800)
+  expect Scene.approve(draft) fails Rejection.no_decoy
+}
+
 test "a scene whose answer or decoy is out of sight is rejected" {
   draft = draft_with(each(3, 7), Sample { surface: 0, exposure: Exposure { sun: 10_000 } })
   expect Scene.approve(draft) fails Rejection.no_decoy
