@@ -3,6 +3,7 @@ import json
 import test_tabs { BrowserTab, TestColor, css, open_blank_tab, wait }
 import ./color { Pixel }
 import ./logbook { Logbook, Pick }
+import ./plate { Stone }
 
 pub const seed: u32 = 2027
 
@@ -77,4 +78,17 @@ fn color_around(tab: BrowserTab, x: F64, y: F64) -> TestColor {
 // How many bytes a color is from gray.
 pub fn spread(color: TestColor) -> Int {
   max(color.r, max(color.g, color.b)) - min(color.r, min(color.g, color.b))
+}
+
+// Clicks at a point of the 1200 by 800 picture, whatever its size on the screen.
+pub fn click_at(tab: BrowserTab, x: F64, y: F64) {
+  tab.point_at("Pick a stone", x, y)
+  tab.pointer_down()
+  tab.pointer_up()
+}
+
+// The stone that the saved logbook has for its current scene, counting from 0.
+pub fn logged_stone(tab: BrowserTab) -> Stone? {
+  book = json.decode<Logbook>(tab.stored(:local, "logbook") else "")
+  book.picks.get(book.scene)?.stone
 }
