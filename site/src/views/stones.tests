@@ -1,6 +1,11 @@
 // Which stone a pointer picks. The labels count from 1, so "Stone 7" is stone 6 here.
+import json
+import random
 import test_tabs { css, wait }
-import ../playing { book_with, click_at, logged_stone, open_with }
+import ../compose { compose }
+import ../itinerary { itinerary }
+import ../plate { Plate }
+import ../playing { book_with, click_at, logged_stone, open_with, seed }
 
 with test_tabs
 
@@ -23,4 +28,63 @@ test "a click near the top of a stone doesn't pick the one above it" {
   expect logged_stone(tab) is none
   click_at(tab, 561.0, 430.0)
   expect logged_stone(tab) == 6
+}
+
+fn shown_at(plate: Plate, x: Int, y: Int) -> Stone? {
+  Stone.of(Int(plate.samples[y * plate.width + x].surface))
+}
+
+// What shows in a square around a pixel, which reaches `steps` times `step` pixels each way.
+fn shown_around(plate: Plate, x: Int, y: Int, steps: Int, step: Int) -> Set<Stone?> {
+  var shown = Set<Stone?>()
+  for down in -steps..=steps {
+    for across in -steps..=steps {
+      shown.add(shown_at(plate, x + across * step, y + down * step))
+    }
+  }
+
+  shown
+}
+
+// Pixels that are easy to get wrong. Each is near a nook where three surfaces meet, and just clear
+// of the two pixels at an edge where either answer would do.
+fn awkward_pixels(plate: Plate) -> List<(Int, Int)> {
+  var found = List<(Int, Int)>()
+  for y in 8..plate.height - 8 by 2 {
+    for x in 8..plate.width - 8 by 2 {
+      if shown_around(plate, x, y, 1, 3).size > 1
+          and shown_around(plate, x, y, 1, 8).size > 2
+          and shown_around(plate, x, y, 2, 1).size == 1 {
+        found.push((x, y))
+      }
+    }
+  }
+
+  found
+}
+
+test "beside any edge, a click or a tap picks what the picture shows there" {
+  set_time_limit(120s)
+  (scene, width, height, is_finger) =
+    each((2, 1700, 896, false), (8, 390, 800, false), (14, 390, 800, true))
+  plate = compose(itinerary(seed)[scene], darkroom.width, darkroom.height).draft.plate
+  book = book_with(List.filled(scene, i16(0)))
+  tab = open_with(book)
+  tab.resize(width, height)
+
+  var points = awkward_pixels(plate), rng = random.new(scene)
+  rng.shuffle(edit points)
+  for (x, y) in points[..40] {
+    if is_finger {
+      tab.finger_down("Pick a stone", F64(x) + 0.5, F64(y) + 0.5)
+      tab.finger_up()
+    } else {
+      click_at(tab, F64(x) + 0.5, F64(y) + 0.5)
+    }
+
+    expect (x, y, logged_stone(tab)) == (x, y, shown_at(plate, x, y))
+
+    // Losing the pick offers the scene again.
+    tab.store(:local, "logbook", json.encode(book))
+  }
 }
