@@ -20,6 +20,7 @@ export fn open(outcrop: Outcrop, heap_limit: Size) -> Darkroom? {
 
 export fn Darkroom.survey(self) -> Survey {
   claim result.describes(@scene)
+  claim result.map.is_map_of(@scene.draft.plate)
 
   Survey(@scene)
 }

@@ -1,4 +1,5 @@
-// Where each stone is in the picture, so that it can be pointed at.
+// Where each stone is in the picture, so that it can be marked. It's too rough to go by for a
+// click.
 import math { tau }
 import ./plate { Plate, Stone }
 

@@ -5,17 +5,19 @@ import ./logbook { Pick }
 import ./outline { Outline }
 import ./plate { Stone, stone_count }
 import ./scene { Draft, Scene }
+import ./stone_map { StoneMap }
 import ./tint { correction }
 import ./verdict { Verdict, judge }
 
 // `seen` is its average color on the screen in the planet's light, and `revealed` in white light.
 pub data Specimen { outline: Outline, seen: Pixel, revealed: Pixel, correction: i16 }
 
-pub data Survey { specimens: List<Specimen>, answer: Stone, decoy: Stone }
+pub data Survey { specimens: List<Specimen>, map: StoneMap, answer: Stone, decoy: Stone }
   where specimens.size == stone_count and answer != decoy
 
 pub fn Survey.new(scene: Scene) -> Survey {
   claim result.describes(scene)
+  claim result.map.is_map_of(scene.draft.plate)
   claim every stone, specimen in result.specimens {
     specimen.outline.tag.is_on(scene.draft.plate, stone)
   }
@@ -26,7 +28,8 @@ pub fn Survey.new(scene: Scene) -> Survey {
     <= result.specimens[result.answer].seen.saturation()
 
   specimens = List.filled_by(stone_count, stone => examine(scene.draft, stone))
-  Survey { specimens, answer: scene.draft.answer, decoy: scene.draft.decoy }
+  map = StoneMap(scene.draft.plate)
+  Survey { specimens, map, answer: scene.draft.answer, decoy: scene.draft.decoy }
 }
 
 // Each specimen is its own stone's, with no two mixed up.

@@ -1,6 +1,8 @@
-svg { position: absolute; inset: 0; width: 100%; height: 100%; outline: none; }
+.targets, svg { position: absolute; inset: 0; width: 100%; height: 100%; outline: none; }
 polygon { fill: transparent; stroke-width: 4; stroke-linejoin: round; outline: none; }
-.target { cursor: pointer; -webkit-tap-highlight-color: transparent; }
+.targets { -webkit-tap-highlight-color: transparent; }
+.over-stone { cursor: pointer; }
+.target { cursor: inherit; }
 .answer { stroke: white; }
 
 /* A black line goes inside its stone, since one along the edge would vanish on the black cloth. */
@@ -9,7 +11,7 @@ polygon { fill: transparent; stroke-width: 4; stroke-linejoin: round; outline: n
 .target:focus-visible + .ring { stroke: black; stroke-width: 7; }
 
 @media (hover: hover) {
-  .target:hover + .ring { stroke: black; }
+  .hovered { stroke: black; }
 }
 
 .tag {

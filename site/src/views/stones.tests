@@ -84,7 +84,36 @@ test "beside any edge, a click or a tap picks what the picture shows there" {
 
     expect (x, y, logged_stone(tab)) == (x, y, shown_at(plate, x, y))
 
-    // Losing the pick offers the scene again.
+    // Losing the pick offers the scene again, and the wait keeps two clicks from counting as a
+    // double.
     tab.store(:local, "logbook", json.encode(book))
+    wait(1s)
   }
+}
+
+test "the ring goes round the stone that a click would pick" {
+  set_time_limit(120s)
+  tab = open_with(book_with(List.filled(8, i16(0))))
+  tab.point_at("Pick a stone", 492.0, 445.0)
+  expect tab.attribute(css(".hovered"), "points") == tab.attribute("Stone 7", "points")
+  if each(true, false) { tab.point_at("Pick a stone", 20.0, 780.0) } else { tab.hover(css("h2")) }
+  expect tab.count(css(".hovered")) == 0
+}
+
+test "a press that slides off its stone picks nothing" {
+  set_time_limit(120s)
+  tab = open_with(book_with(List.filled(8, i16(0))))
+  tab.drag("Stone 7", each("Stone 8", css("h2")))
+  expect logged_stone(tab) is none
+  tab.click("Stone 8")
+  expect logged_stone(tab) == 7
+}
+
+test "a click that no pointer made picks its button's stone, whatever was pressed before" {
+  set_time_limit(120s)
+  tab = open_with(book_with(List.filled(8, i16(0))))
+  if each(true, false) { tab.right_click("Stone 7") } else { click_at(tab, 20.0, 780.0) }
+  wait(1s)
+  tab.fire_event("Stone 3", "click")
+  expect logged_stone(tab) == 2
 }
