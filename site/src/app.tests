@@ -177,6 +177,12 @@ test "the report gives each station's average, and what each cue's loss cost" {
   expect not tab.overflows_horizontally(css("html"))
 }
 
+test "a loss that's lost in the scatter isn't reported as a finding" {
+  tab = open_with(book_with(mixed_scores))
+  expect tab.texts(css("h2")) == ["Too soon to tell which cue you lean on"]
+  expect tab.count(css(".missed")) == 0
+}
+
 test "coming back from too far to gray is a gain, though the average falls" {
   tab = open_with(book_with(List.filled(3, i16(140)) + List.filled(12, i16(100))))
   expect tab.texts(css(".station strong"))[..2] == ["140%", "100%"]
