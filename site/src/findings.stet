@@ -76,6 +76,24 @@ proof fn roundings_add_up(a: Int, a_total: Int, a_count: Int, b: Int, b_total: I
   claim (((b - a) * b_count - b_total) * a_count + a_total * b_count).abs() <= a_count * b_count
 }
 
+// A cost is under the margin of chance if it's less than the square root of 5S / (2n(n − 1)). S is
+// the sum of the squares of each miss's difference from its own station's exact average, and n is
+// the number of picks at a station. Both sides are squared and multiplied out, so nothing is
+// rounded.
+spec fn is_under_margin(cost: Int, picks: [Pick]) -> Bool {
+  n = picks_at(:camp, picks).size
+  s_times_n_squared = Station.all.sum(station => squared_differences(picks_at(station, picks)))
+  cost < 0 or cost * cost * 2 * n * (n - 1) * n * n < 5 * s_times_n_squared
+}
+
+// Each difference is multiplied by the number of picks, which makes it whole.
+spec fn squared_differences(picks: [Pick]) -> Int {
+  picks.sum(pick => {
+    difference = picks.size * (100 - Int(pick.correction)).abs() - total_miss(picks)
+    difference * difference
+  })
+}
+
 // The cue whose loss cost most, or several if they tie. It's empty if no loss cost much.
 pub fn most_missed(picks: [Pick]) -> List<Cue> {
   claim every cue: Cue {
@@ -83,6 +101,9 @@ pub fn most_missed(picks: [Pick]) -> List<Cue> {
       == (drop_without(cue, picks) >= 15
         and every other: Cue { drop_without(other, picks) <= drop_without(cue, picks) })
   }
+
+  // Nobody is told that they leaned on a cue whose cost could well be chance.
+  claim every cue in result { not is_under_margin(drop_without(cue, picks), picks) }
 
   Cue.all.filter(cue => {
     drop = drop_without(cue, picks)

@@ -1,3 +1,4 @@
+import random
 import ./playing { book_with }
 
 // An expedition with the same score in all three scenes of each station.
@@ -35,4 +36,18 @@ test "a loss is blamed when it led from three gray stones to three wrong ones" {
   wrong: List<i16> = each([140, 140, 140], [45, 140, 115])
   picks = book_with(List.filled(12, i16(100)) + wrong).picks
   expect headline(picks) == "You leaned most on the ground"
+}
+
+test "about one blind guesser in 14 is told that they leaned on a cue" {
+  set_time_limit(120s)
+
+  // These are the middles of the palette's twelve rungs.
+  scores: List<i16> = [100, 0, 62, 38, 138, -38, 60, 40, 80, 20, 120, -20]
+  var rng = random.new(1), told = 0
+  for _ in 0..1400 {
+    picks = book_with(List.filled_by(15, _ => scores[rng.below(12)])).picks
+    if headline(picks).starts_with("You leaned") { told += 1 }
+  }
+
+  expect 70 <= told <= 130
 }
