@@ -159,7 +159,6 @@ const mixed_scores: List<i16> = [100, 100, 64, 100, 140, 39, 60, 20, 43, 80, 0, 
 
 test "the report gives each station's average, and what each cue's loss cost" {
   tab = open_with(book_with(mixed_scores))
-  expect tab.texts(css("h2")) == ["You leaned most on the ground"]
   expect tab.texts(css(".summary"))
     == ["You found 3 of 15 gray stones. On average, your eyes corrected 51% of the light's color."]
   expect tab.texts(css(".station strong")) == ["88%", "93%", "41%", "41%", "-7%"]
@@ -167,7 +166,6 @@ test "the report gives each station's average, and what each cue's loss cost" {
   // On foot, the picks were 0, 40 and 61 points from gray, against 0, 0 and 36 at camp.
   expect tab.texts(css(".lessons strong"))
     == ["Lost 22 points", "Lost 25 points", "No change", "Lost 48 points"]
-  expect tab.texts(css(".missed h3")) == ["Without the ground"]
   expect tab.attribute(css(".station:nth-child(5) .bar"), "style") == "left: 21.5%; right: 75%;"
   expect tab.attribute(css(".station:nth-child(1) .pick:last-child"), "style") == "left: 57%;"
   last_pebble = css(".trail li:last-child .swatch:last-child")
@@ -177,10 +175,32 @@ test "the report gives each station's average, and what each cue's loss cost" {
   expect not tab.overflows_horizontally(css("html"))
 }
 
+fn expect_too_soon(tab: BrowserTab) {
+  expect tab.texts(css("h2")) == ["Too soon to tell which cue you lean on"]
+  expect tab.texts(css("h2 + .caveat")) == [
+    "Losing the ground cost you most, but that could be chance. Another expedition will help to tell.",
+  ]
+  expect tab.count(css(".missed")) == 0
+}
+
 test "a loss that's lost in the scatter isn't reported as a finding" {
   tab = open_with(book_with(mixed_scores))
-  expect tab.texts(css("h2")) == ["Too soon to tell which cue you lean on"]
-  expect tab.count(css(".missed")) == 0
+  expect_too_soon(tab)
+  expect tab.has_text(css("footer"), "Scattered picks need a bigger loss to count.")
+}
+
+test "the same loss is a finding once an earlier expedition bears it out" {
+  var book = book_with(mixed_scores)
+  book.set_out_again(book.seed)
+  play_on(edit book, mixed_scores)
+  tab = open_with(book)
+  costs = tab.texts(css(".lessons strong"))
+  tab.click("Include 1 earlier expedition")
+  expect tab.texts(css(".lessons strong")) == costs
+  expect tab.texts(css("h2")) == ["You leaned most on the ground"]
+  expect tab.texts(css(".missed h3")) == ["Without the ground"] and tab.count(css(".caveat")) == 0
+  tab.click("Include 1 earlier expedition")
+  expect_too_soon(tab)
 }
 
 test "coming back from too far to gray is a gain, though the average falls" {

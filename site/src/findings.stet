@@ -33,8 +33,10 @@ fn accuracy(picks: [Pick]) -> Int {
   claim is_nearest(result, 100 * picks.size - total_miss(picks), picks.size)
   claim result <= 100 and if every pick in picks { pick.correction == 100 } { result == 100 }
 
-  rounded(100 * picks.size - picks.sum(pick => (100 - Int(pick.correction)).abs()), picks.size)
+  rounded(100 * picks.size - picks.sum(miss), picks.size)
 }
+
+fn miss(pick: Pick) -> Int { (100 - Int(pick.correction)).abs() }
 
 fn rounded(total: Int, count: Int) -> Int { (2 * total + count).floor_div(2 * count) }
 
@@ -88,22 +90,54 @@ spec fn is_under_margin(cost: Int, picks: [Pick]) -> Bool {
 
 // Each difference is multiplied by the number of picks, which makes it whole.
 spec fn squared_differences(picks: [Pick]) -> Int {
+  squares_about(total_miss(picks), picks.size, picks)
+}
+
+spec fn squares_about(middle: Int, scale: Int, picks: [Pick]) -> Int {
   picks.sum(pick => {
-    difference = picks.size * (100 - Int(pick.correction)).abs() - total_miss(picks)
+    difference = scale * (100 - Int(pick.correction)).abs() - middle
     difference * difference
   })
 }
 
+// The same sum, from two totals. Saved scores are trusted, so it can be too large for an Int.
+fn scatter(picks: [Pick]) -> i128 {
+  claim result == squared_differences(picks)
+
+  count = i128(picks.size)
+  total = i128(picks.sum(miss))
+  squares = i128(picks.sum(squared_miss))
+  proof squares_expand(total_miss(picks), picks.size, picks)
+  count * (count * squares - total * total)
+}
+
+fn squared_miss(pick: Pick) -> Int { miss(pick) * miss(pick) }
+
+proof fn squares_expand(middle: Int, scale: Int, picks: [Pick]) {
+  claim squares_about(middle, scale, picks)
+    == scale * scale * picks.sum(squared_miss)
+      - 2 * scale * middle * total_miss(picks)
+      + picks.size * middle * middle
+
+  if not picks.is_empty() { squares_expand(middle, scale, picks[..picks.size - 1]) }
+}
+
+fn could_be_chance(cost: Int, picks: [Pick]) -> Bool {
+  require cost >= 0
+  claim result == is_under_margin(cost, picks)
+
+  n = i128(picks_at(:camp, picks).size)
+  2 * n * n * n * (n - 1) * cost * cost
+    < 5 * Station.all.sum(station => scatter(picks_at(station, picks)))
+}
+
 // The cue whose loss cost most, or several if they tie. It's empty if no loss cost much.
-pub fn most_missed(picks: [Pick]) -> List<Cue> {
+fn costliest(picks: [Pick]) -> List<Cue> {
   claim every cue: Cue {
     result.has(cue)
       == (drop_without(cue, picks) >= 15
         and every other: Cue { drop_without(other, picks) <= drop_without(cue, picks) })
   }
-
-  // Nobody is told that they leaned on a cue whose cost could well be chance.
-  claim every cue in result { not is_under_margin(drop_without(cue, picks), picks) }
 
   Cue.all.filter(cue => {
     drop = drop_without(cue, picks)
@@ -111,11 +145,41 @@ pub fn most_missed(picks: [Pick]) -> List<Cue> {
   })
 }
 
-pub fn headline(picks: [Pick]) -> Text {
-  names = most_missed(picks).map(cue => "the {cue.title.lower_ascii()}")
-  if names.is_empty() {
-    "You didn't lean on any one cue"
-  } else {
-    "You leaned most on {names.join(" and ")}"
+// The cues that the player is said to have leaned on.
+pub fn most_missed(picks: [Pick]) -> List<Cue> {
+  // Nobody is told that they leaned on a cue whose cost could well be chance.
+  claim every cue in result { not is_under_margin(drop_without(cue, picks), picks) }
+  claim every cue: Cue {
+    result.has(cue)
+      == (costliest(picks).has(cue) and not is_under_margin(drop_without(cue, picks), picks))
   }
+
+  costliest(picks).filter(cue => not could_be_chance(drop_without(cue, picks), picks))
+}
+
+pub fn headline(picks: [Pick]) -> Text {
+  claim result.starts_with("You leaned") == not most_missed(picks).is_empty()
+  claim (result == "You didn't lean on any one cue")
+    == every cue: Cue { drop_without(cue, picks) < 15 }
+
+  if costliest(picks).is_empty() {
+    "You didn't lean on any one cue"
+  } else if most_missed(picks).is_empty() {
+    "Too soon to tell which cue you lean on"
+  } else {
+    "You leaned most on {names(most_missed(picks))}"
+  }
+}
+
+// The line that goes under a headline which was held back.
+pub fn caveat(picks: [Pick]) -> Text? {
+  claim (result is not none) == (headline(picks) == "Too soon to tell which cue you lean on")
+
+  cues = costliest(picks)
+  if cues.is_empty() or not most_missed(picks).is_empty() { return none }
+  "Losing {names(cues)} cost you most, but that could be chance. Another expedition will help to tell."
+}
+
+fn names(cues: [Cue]) -> Text {
+  cues.map(cue => "the {cue.title.lower_ascii()}").join(" and ")
 }

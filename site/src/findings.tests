@@ -38,16 +38,51 @@ test "a loss is blamed when it led from three gray stones to three wrong ones" {
   expect headline(picks) == "You leaned most on the ground"
 }
 
-test "about one blind guesser in 14 is told that they leaned on a cue" {
+test "the margin of chance shrinks with a second expedition" {
+  picks = book_with([100, 100, 64, 100, 140, 39, 60, 20, 43, 80, 0, 43, 0, -40, 19]).picks
+
+  // The margins are about 59.9 and 37.9.
+  expect could_be_chance(59, picks) and not could_be_chance(60, picks)
+  expect could_be_chance(37, picks + picks) and not could_be_chance(38, picks + picks)
+}
+
+test "a cost that equals the margin counts, and one that's a hair under it doesn't" {
+  start = List.filled(6, i16(100)) + [85, 75, 65, 100, 75, 50]
+  (level, under) = (book_with(start + [80, 75, 70]).picks, book_with(start + [81, 75, 69]).picks)
+  expect [level, under].all(picks => Cue.all.map(cue => drop_without(cue, picks)) == [0, 25, 0, 0])
+  expect headline(level) == "You leaned most on the highlights" and caveat(level) is none
+  expect headline(under) == "Too soon to tell which cue you lean on"
+}
+
+test "a tie that could be chance names both cues in the line under the headline" {
+  picks = book_with([100, 100, 100, 100, 100, 40, 80, 80, 80, 100, 80, 0, 60, 60, 60]).picks
+  expect caveat(picks)
+    == "Losing the equipment and the sky cost you most, but that could be chance. Another expedition will help to tell."
+}
+
+test "a cost under 15 gets no line about chance, however the picks are scattered" {
+  picks = each(
+    steady([100, 100, 100, 100, 100]),
+    book_with(List.filled_by(15, i => i16(i % 3 * 50 - i))).picks,
+  )
+  expect headline(picks) == "You didn't lean on any one cue" and caveat(picks) is none
+}
+
+test "a logbook that's full of the wildest scores still gets a headline" {
+  picks = book_with(List.filled(12, i16(100)) + [-32_768, 32_767, 100]).picks
+  expect headline(List.filled(4000, picks).flat_map(it => it)) == "You leaned most on the ground"
+}
+
+test "between 1 in 20 and 1 in 14 blind guessers are told that they leaned on a cue" {
   set_time_limit(120s)
 
   // These are the middles of the palette's twelve rungs.
   scores: List<i16> = [100, 0, 62, 38, 138, -38, 60, 40, 80, 20, 120, -20]
   var rng = random.new(1), told = 0
-  for _ in 0..1400 {
+  for _ in 0..14_000 {
     picks = book_with(List.filled_by(15, _ => scores[rng.below(12)])).picks
     if headline(picks).starts_with("You leaned") { told += 1 }
   }
 
-  expect 70 <= told <= 130
+  expect 700 <= told <= 1000
 }

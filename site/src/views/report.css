@@ -1,7 +1,8 @@
 .report { display: grid; gap: 1.5rem; max-width: 60rem; margin: 1rem auto 0; }
 header { display: grid; gap: 0.5rem; }
 h2 { font-size: clamp(1.8rem, 4vw, 2.8rem); outline: none; }
-.summary { font-size: 1.05rem; }
+.caveat, .summary { font-size: 1.05rem; }
+.caveat { color: var(--ink); }
 strong { color: var(--ink); font: 1.6rem / 1.1 var(--font-heading); }
 small, footer p { color: var(--faint); }
 

@@ -1,6 +1,6 @@
 // The end of an expedition.
 import ../expedition
-import ../findings { average, drop_without, headline, most_missed, picks_at }
+import ../findings { average, caveat, drop_without, headline, most_missed, picks_at }
 import ../itinerary { scene_count }
 import ../logbook { Logbook, Pick }
 import ../station { Cue, Station }
@@ -14,6 +14,7 @@ pub view Report(book: Logbook) {
     <header>
       <p class="eyebrow">"Field report"</p>
       <h2 tabindex="-1" autofocus>{headline(@picks)}</h2>
+      if caveat(@picks) is some(line) { <p class="caveat">{line}</p> }
       <p class="summary">
         "You found {@picks.count(pick => pick.is_gray)} of {@picks.size} gray stones. "
         "On average, your eyes corrected {average(@picks)}% of the light's color."
@@ -43,8 +44,9 @@ pub view Report(book: Logbook) {
     <footer>
       <p>
         "Each pebble is a stone that you picked, in white light. You lose points when your picks lie "
-        "farther from true gray, on either side. Three scenes to a station is a small sample, and you "
-        "learn as you go. More expeditions give a steadier reading."
+        "farther from true gray, on either side. Scattered picks need a bigger loss to count. Three "
+        "scenes to a station is a small sample, and you learn as you go. More expeditions give a "
+        "steadier reading."
       </p>
       <button class="primary" on.click={expedition.set_out_again()}>"Set out again"</button>
     </footer>
