@@ -1,6 +1,6 @@
 // How a scene fits on a phone.
-import test_tabs { BrowserTab, css }
-import ../playing { book_with, open_with, picture }
+import test_tabs { BrowserTab, css, wait }
+import ../playing { book_with, open_with, open_with_text, pick_and_watch, picture }
 
 with test_tabs
 
@@ -19,4 +19,41 @@ test "a small phone on its side shows the whole picture and the question" {
   tab.resize(width, 360)
   expect_on_screen(tab, picture, width, 360)
   expect_on_screen(tab, question, width, 360)
+}
+
+test "from 640 by 360 up, every window that's wider than it's tall shows them both" {
+  set_time_limit(120s)
+
+  // The notice of damaged progress pushes the question down.
+  tab = if each(true, false) { open_with(book_with([])) } else { open_with_text("damaged") }
+  for width in [640, 667, 740, 800, 832, 833, 844, 932, 1280] {
+    for height in [360, 390, 430, 480, 481, 600] {
+      tab.resize(width, height)
+      expect_on_screen(tab, picture, width, height)
+      expect_on_screen(tab, question, width, height)
+      expect tab.bounding_box(picture).width >= 340.0
+      expect not tab.overflows_horizontally(css("html"))
+    }
+  }
+}
+
+test "the picture stays put through a scene, and the next opens in full, however far it's scrolled" {
+  set_time_limit(120s)
+  (width, height) = each((640, 360), (800, 360), (932, 430))
+  tab = open_with(book_with(List.filled(13, i16(0))))
+  tab.resize(width, height)
+  frame = tab.bounding_box(picture)
+  tab.scroll_by(question, 0.0, 1000.0)
+  pick_and_watch(tab, 4)
+  expect tab.bounding_box(picture) == frame
+  expect_on_screen(tab, css("h2"), width, height)
+
+  tab.scroll_by(css("h2"), 0.0, 1000.0)
+  expect_on_screen(tab, "White light", width, height)
+  expect tab.bounding_box(picture) == frame
+  tab.press("enter")
+  wait(1s)
+  expect tab.has_text(css(".eyebrow"), "Scene 15 of 15")
+  expect_on_screen(tab, picture, width, height)
+  expect_on_screen(tab, question, width, height)
 }
