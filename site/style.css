@@ -36,3 +36,11 @@ p { margin: 0; }
 @media (max-width: 52rem) {
   .page { padding-inline: 1rem; }
 }
+
+/* A phone that's on its side has no height to spare, so the masthead keeps to one low row. */
+@media (width > 35rem) and (max-height: 30rem) {
+  .page { padding: 0 1rem 0.75rem; }
+  .masthead { flex-wrap: nowrap; min-height: 3rem; padding-block: 0; }
+  h1 { font-size: 1.05rem; line-height: 1.1; }
+  h2 { font-size: 1.4rem; }
+}

@@ -12,6 +12,7 @@ li {
   background: #1c1c1c;
   color: var(--ink);
   font-size: 0.85rem;
+  white-space: nowrap;
 }
 
 .gone { border-style: dashed; background: none; color: var(--faint); }

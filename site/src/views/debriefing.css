@@ -7,7 +7,7 @@ li { display: flex; gap: 0.6rem; align-items: center; margin: 0; line-height: 1.
 b { color: var(--ink); font-weight: 500; }
 input { width: 100%; margin: 0; }
 
-/* On a phone the slider goes right under the picture that it changes. */
-@media (max-width: 52rem) {
+/* On an upright phone the slider goes right under the picture that it changes. */
+@media (max-width: 52rem) and (orientation: portrait), (max-width: 35rem) {
   .dimmer { order: -1; padding-top: 0; border-top: none; }
 }

@@ -1,7 +1,7 @@
 /* The picture is as large as the window's height allows, with the panel beside it. */
 .fieldwork:not([hidden]) {
   display: grid;
-  grid-template-columns: minmax(0, max(30rem, (100dvh - 6rem) * 1.5)) 20rem;
+  grid-template-columns: minmax(0, calc((100dvh - 6rem) * 1.5)) clamp(15rem, 38vw, 20rem);
   gap: 1.5rem;
   justify-content: center;
 }
@@ -16,7 +16,16 @@ progress { width: 100%; }
 /* It stays in sight while the panel does. */
 .onward { position: sticky; bottom: 0.75rem; margin-top: auto; flex: none; }
 
-@media (max-width: 52rem) {
+/* An upright phone has the panel below the picture. */
+@media (max-width: 52rem) and (orientation: portrait), (max-width: 35rem) {
   .fieldwork:not([hidden]) { grid-template-columns: minmax(0, 140dvh); gap: 1rem; }
   .stage { margin-inline: -1rem; border-radius: 0; }
+}
+
+/* On a phone that's on its side, only the panel scrolls, so the picture never leaves the screen. */
+@media (width > 35rem) and (max-height: 30rem) {
+  .fieldwork:not([hidden]) { grid-template-columns: minmax(0, calc((100dvh - 3.75rem) * 1.5)) minmax(15.5rem, 38vw); gap: 1rem; }
+
+  /* It scrolls to the screen's edge and has room for a focus ring, which the margin takes back. */
+  .panel { height: calc(100dvh - 3rem); margin: 0 -0.5rem -0.75rem; padding: 0 0.5rem 0.75rem; gap: 0.5rem; overflow-y: auto; }
 }

@@ -9,3 +9,7 @@ li[aria-current] { color: var(--ink); }
 @media (max-width: 52rem) {
   .trail { order: 1; flex-basis: 100%; justify-content: space-between; gap: 0; }
 }
+
+@media (width > 35rem) and (max-height: 30rem) {
+  .trail { order: 0; flex-basis: auto; gap: 0.6rem; }
+}
