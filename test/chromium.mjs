@@ -57,6 +57,27 @@ export async function withTab(steps) {
       await tab.send("Page.navigate", { url: `http://127.0.0.1:${server.address().port}/` });
     };
 
+    tab.resize = (width, height) =>
+      tab.send("Emulation.setDeviceMetricsOverride", { width, height, deviceScaleFactor: 1, mobile: false });
+
+    // Gives a PNG, in base64.
+    tab.screenshot = async () => (await tab.send("Page.captureScreenshot", { optimizeForSpeed: true })).data;
+
+    tab.press = async (key, windowsVirtualKeyCode) => {
+      for (const type of ["keyDown", "keyUp"]) await tab.send("Input.dispatchKeyEvent", { type, key, windowsVirtualKeyCode });
+    };
+
+    // Opens a scene of seed 2027, counting from 0, and waits until a stone can be picked.
+    tab.goToScene = async (scene) => {
+      const pick = { stone: 0, correction: 0, is_gray: false, color: { red: 90, green: 120, blue: 150 } };
+      const book = { seed: 2027, scene, picks: Array(scene).fill(pick), earlier: [] };
+      await tab.visit();
+      await tab.waitFor(() => document.querySelector("main") !== null);
+      await tab.run((text) => localStorage.setItem("logbook", text), JSON.stringify(book));
+      await tab.visit();
+      await tab.waitFor(() => document.activeElement.ariaLabel === "Pick a stone");
+    };
+
     await steps(tab);
   } finally {
     send("Browser.close");

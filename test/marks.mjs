@@ -29,39 +29,23 @@ async function shareMarked(selector, ...screenshots) {
 }
 
 await withTab(async (tab) => {
-  const screenshot = async () => (await tab.send("Page.captureScreenshot", { optimizeForSpeed: true })).data;
-
-  async function press(key, windowsVirtualKeyCode) {
-    for (const type of ["keyDown", "keyUp"]) await tab.send("Input.dispatchKeyEvent", { type, key, windowsVirtualKeyCode });
-  }
-
-  async function goToScene(scene) {
-    const pick = { stone: 0, correction: 0, is_gray: false, color: { red: 90, green: 120, blue: 150 } };
-    const book = { seed: 2027, scene, picks: Array(scene).fill(pick), earlier: [] };
-    await tab.run((text) => localStorage.setItem("logbook", text), JSON.stringify(book));
-    await tab.visit();
-    await tab.waitFor(() => document.activeElement.ariaLabel === "Pick a stone");
-  }
-
   async function expectMark(selector, unmarked, what) {
-    const share = await tab.run(shareMarked, selector, unmarked, await screenshot());
+    const share = await tab.run(shareMarked, selector, unmarked, await tab.screenshot());
     assert.ok(share >= 0.75, `${what}: only ${Math.round(share * 100)}% of its mark can be seen`);
   }
 
-  await tab.send("Emulation.setDeviceMetricsOverride", { width: 1280, height: 800, deviceScaleFactor: 1, mobile: false });
-  await tab.visit();
-  await tab.waitFor(() => document.querySelector("main") !== null);
+  await tab.resize(1280, 800);
 
   // Each station has a different ground behind its stones.
   for (const scene of [0, 3, 6, 9, 12]) {
-    await goToScene(scene);
-    const unmarked = await screenshot();
+    await tab.goToScene(scene);
+    const unmarked = await tab.screenshot();
     for (let stone = 1; stone <= 12; stone++) {
-      await press("Tab", 9);
+      await tab.press("Tab", 9);
       await expectMark(":focus", unmarked, `scene ${scene + 1}, with the focus on stone ${stone}`);
     }
 
-    await press("Enter", 13);
+    await tab.press("Enter", 13);
     await tab.waitFor(() => document.querySelector(".picked") !== null);
     await expectMark(".picked", unmarked, `scene ${scene + 1}, with stone 12 picked`);
   }
