@@ -1,6 +1,6 @@
 #!/usr/bin/env node
-// Checks in screenshots that nothing shows from behind "Next scene". A page test can say where things
-// are, but not what covers them.
+// Checks in screenshots that nothing shows from behind "Next scene", and that it hides nothing for
+// good. A page test can say where things are, but not what covers them.
 import assert from "node:assert/strict";
 import { withTab } from "./chromium.mjs";
 
@@ -25,14 +25,42 @@ async function scraps(base64) {
   return count;
 }
 
+// Scrolls the page or the panel, whichever one moves.
+function scrollDown(pixels) {
+  for (const box of [document.scrollingElement, document.querySelector(".panel")]) box.scrollTop = pixels;
+}
+
+// The positions of the comparison's rows that are wholly in view, with nothing over them.
+function clearRows() {
+  return [...document.querySelectorAll(".comparison li")].flatMap((row, i) => {
+    const box = row.getBoundingClientRect();
+    const isClear = (y) => row.contains(document.elementFromPoint(box.x + box.width / 2, y));
+    return isClear(box.top + 1) && isClear(box.bottom - 1) ? [i] : [];
+  });
+}
+
+function isButtonOnScreen() {
+  const box = document.querySelector(".panel button").getBoundingClientRect();
+  return box.top >= 0 && box.bottom <= innerHeight;
+}
+
 await withTab(async (tab) => {
   await tab.goToScene(4);
   for (let stone = 1; stone <= 4; stone++) await tab.press("Tab", 9);
   await tab.press("Enter", 13);
   await tab.waitFor(() => document.activeElement.textContent === "Next scene");
 
-  for (const [width, height] of [[390, 800], [844, 390]]) {
+  for (const [width, height] of [[390, 800], [844, 390], [320, 568], [640, 360], [700, 500], [1280, 520]]) {
     await tab.resize(width, height);
-    assert.equal(await tab.run(scraps, await tab.screenshot()), 0, `scraps at ${width} by ${height}`);
+    const seen = new Set();
+    for (let pixels = 0; pixels <= 360; pixels += 45) {
+      await tab.run(scrollDown, pixels);
+      const where = `at ${width} by ${height}, scrolled by ${pixels}`;
+      assert.ok(await tab.run(isButtonOnScreen), `no button ${where}`);
+      assert.equal(await tab.run(scraps, await tab.screenshot()), 0, `scraps ${where}`);
+      for (const row of await tab.run(clearRows)) seen.add(row);
+    }
+
+    assert.equal(seen.size, 3, `a row can't be scrolled into view at ${width} by ${height}`);
   }
 });
