@@ -5,7 +5,9 @@ strong { color: var(--ink); font: 2rem / 1 var(--font-heading); }
 .comparison { display: grid; gap: 0.35rem; margin: 0; padding: 0; list-style: none; --swatch-size: 2.5rem; }
 li { display: flex; gap: 0.6rem; align-items: center; margin: 0; line-height: 1.3; }
 b { color: var(--ink); font-weight: 500; }
-input { width: 100%; margin: 0; }
+
+/* When the slider gets the focus, it's scrolled clear of the bar that holds Next scene. */
+input { width: 100%; margin: 0; scroll-margin-bottom: 6rem; }
 
 /* On an upright phone the slider goes right under the picture that it changes. */
 @media (max-width: 52rem) and (orientation: portrait), (max-width: 35rem) {

@@ -13,8 +13,18 @@ canvas { display: block; width: 100%; height: auto; }
 .damage { padding: 0.5rem 0.75rem; border: 1px solid var(--line); border-radius: 0.5rem; }
 progress { width: 100%; }
 
-/* It stays in sight while the panel does. */
-.onward { position: sticky; bottom: 0.75rem; margin-top: auto; flex: none; }
+/* A solid bar that stays in sight while the panel scrolls under it. Its shadows cover whatever
+   sticks out at the panel's sides. */
+.onward {
+  position: sticky;
+  bottom: 0;
+  display: grid;
+  margin-block: auto -0.75rem;
+  padding-block: 0.75rem;
+  border-top: 1px solid var(--line);
+  background: var(--night);
+  box-shadow: -0.5rem 0 var(--night), 0.5rem 0 var(--night);
+}
 
 /* An upright phone has the panel below the picture. */
 @media (max-width: 52rem) and (orientation: portrait), (max-width: 35rem) {
@@ -28,4 +38,5 @@ progress { width: 100%; }
 
   /* It scrolls to the screen's edge and has room for a focus ring, which the margin takes back. */
   .panel { height: calc(100dvh - 3rem); margin: 0 -0.5rem -0.75rem; padding: 0 0.5rem 0.75rem; gap: 0.5rem; overflow-y: auto; }
+  .onward { bottom: -0.75rem; }
 }

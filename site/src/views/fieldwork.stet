@@ -114,15 +114,17 @@ pub view Fieldwork(outcrop: Outcrop, scene: Int, pick: Pick?, is_current: Bool) 
         <p class="eyebrow">"Scene {scene + 1} of {scene_count} · {@sky_name}"</p>
         if @is_revealed and @survey is some(survey) and pick is some(made) {
           <Debriefing survey={survey} picked={made.stone} whiteness={edit @whiteness}/>
-          // In a short window, `autofocus` would scroll the answer out of sight.
-          <button
-            class="primary onward"
-            aria-describedby="score"
-            on.mount={element.focus(prevent_scroll: true)}
-            on.click={expedition.move_on()}
-          >
-            if scene + 1 == scene_count { "See your field report" } else { "Next scene" }
-          </button>
+          <div class="onward">
+            // In a short window, `autofocus` would scroll the answer out of sight.
+            <button
+              class="primary"
+              aria-describedby="score"
+              on.mount={element.focus(prevent_scroll: true)}
+              on.click={expedition.move_on()}
+            >
+              if scene + 1 == scene_count { "See your field report" } else { "Next scene" }
+            </button>
+          </div>
         } else if pick is not none {
           <h2 role="status">"Turning the light white…"</h2>
           <p>"Keep your eye on your stone. Nothing is changing but the sun and the sky."</p>

@@ -57,3 +57,14 @@ test "the picture stays put through a scene, and the next opens in full, however
   expect_on_screen(tab, picture, width, height)
   expect_on_screen(tab, question, width, height)
 }
+
+test "the slider isn't left under the bar when the keyboard reaches it" {
+  set_time_limit(120s)
+  tab = open_with(book_with(List.filled(4, i16(0))))
+  tab.resize(844, each(390, 470, 560))
+  pick_and_watch(tab, 4)
+  tab.press("shift+tab")
+  slider = tab.bounding_box("White light")
+  expect tab.is_focused("White light")
+  expect slider.y + slider.height <= tab.bounding_box(css(".onward")).y
+}
