@@ -14,7 +14,7 @@ pub type Paints = List<Color> where it.size == surface_count
 
 pub data Draft { plate: Plate, paints: Paints, light: Light, answer: Stone, decoy: Stone }
 
-pub type Rejection = no_single_answer | undisplayable | no_decoy
+pub type Rejection = no_single_answer | undisplayable | no_decoy | hard_to_judge
 
 pub type Scene { pub readonly draft: Draft }
   claim every stone in 0..stone_count {

@@ -69,3 +69,47 @@ test "a color that only gets too bright in white light is rejected" {
   expect draft.screen_color(7, draft.light) is not none
   expect Scene.approve(draft) fails Rejection.undisplayable
 }
+
+// Stone 0 gets so little sun that in `light` its brightest channel is `byte`.
+fn dimmed_to(byte: u8, paint: Color, light: Light) -> Draft {
+  for sun in 0..10_000 {
+    var draft = draft_with(0, Sample { surface: 0, exposure: Exposure { sun: u16(sun) } })
+    draft.paints[0] = paint
+    if brightest_byte(draft, light) == byte { return draft }
+  }
+
+  panic("no exposure gives that byte")
+}
+
+fn brightest_byte(draft: Draft, light: Light) -> u8 {
+  color = draft.screen_color(0, light) else panic("the stone is out of sight")
+  max(color.red, max(color.green, color.blue))
+}
+
+test "a stone needs a channel of 40 on the screen, in both lights" {
+  // Under an orange sun a blue stone is darker than in white light, and a red one is brighter.
+  (paint, darker, brighter) = each(
+    (Color(100, 200, 800), fair_draft().light, white),
+    (Color(800, 200, 100), white, fair_draft().light),
+  )
+
+  expect brightest_byte(dimmed_to(39, paint, darker), brighter) >= 40
+  expect Scene.approve(dimmed_to(39, paint, darker)) fails Rejection.hard_to_judge
+  expect Scene.approve(dimmed_to(40, paint, darker)) succeeds
+}
+
+// Stone 0 is green, under so much glare that in white light it's only `percent` saturated.
+fn washed_out_to(percent: Int) -> Draft {
+  for sun in 0..10_000 {
+    exposure = Exposure { sun: u16(sun), sun_glare: 7000 }
+    draft = draft_with(0, Sample { surface: 0, exposure })
+    if draft.screen_color(0, white)?.saturation() == percent { return draft }
+  }
+
+  panic("no exposure gives that saturation")
+}
+
+test "in white light, a wrong stone has to be 5% saturated on the screen" {
+  expect Scene.approve(washed_out_to(each(0, 4))) fails Rejection.hard_to_judge
+  expect Scene.approve(washed_out_to(5)) succeeds
+}
