@@ -32,6 +32,18 @@ pub type Scene { pub readonly draft: Draft }
   claim every sample in @draft.plate.samples {
     @draft.shade(sample, @draft.light) is not none and @draft.shade(sample, white) is not none
   }
+  // No stone is too dark to judge, in either light.
+  claim every stone in 0..stone_count {
+    every light in [@draft.light, white] {
+      @draft.screen_color(stone, light) is some(color)
+        and (color.red >= 40 or color.green >= 40 or color.blue >= 40)
+    }
+  }
+  // Glare never leaves a wrong stone looking gray at the end of the reveal.
+  claim every stone in 0..stone_count {
+    stone == @draft.answer
+      or (@draft.screen_color(stone, white) is some(color) and color.saturation() >= 5)
+  }
 
 pub fn Scene.approve(take draft: Draft) -> Scene {
   claim succeeds == (draft.has_single_answer() and draft.is_displayable() and draft.has_decoy())
