@@ -51,6 +51,9 @@ pub fn Pixel.is_all_but_gray(self) -> Bool {
   max(@red, max(@green, @blue)) - min(@red, min(@green, @blue)) <= 1
 }
 
+// Its brightest channel.
+pub fn Pixel.brightness(self) -> u8 { max(@red, max(@green, @blue)) }
+
 pub fn Pixel.saturation(self) -> Int {
   claim is_saturation(result, [Int(@red), Int(@green), Int(@blue)])
   claim (result == 0) == @is_gray()

@@ -10,6 +10,12 @@ const least_paint_saturation = 15
 // On the screen, the answer is at least this much more saturated than the decoy.
 const decoy_margin = 15
 
+// Every stone's screen color has a channel that's at least this, in the scene's light and in white.
+const least_brightness = 40
+
+// In white light, every wrong stone's screen color is at least this saturated.
+const least_revealed_saturation = 5
+
 pub type Paints = List<Color> where it.size == surface_count
 
 pub data Draft { plate: Plate, paints: Paints, light: Light, answer: Stone, decoy: Stone }
@@ -46,12 +52,20 @@ pub type Scene { pub readonly draft: Draft }
   }
 
 pub fn Scene.approve(take draft: Draft) -> Scene {
-  claim succeeds == (draft.has_single_answer() and draft.is_displayable() and draft.has_decoy())
+  claim succeeds
+    == (draft.has_single_answer()
+      and draft.is_displayable()
+      and draft.has_decoy()
+      and (every stone: Stone { draft.can_judge(stone) }))
   claim if succeeds { result.draft == draft }
 
   if not draft.has_single_answer() { fail Rejection.no_single_answer }
   if not draft.is_displayable() { fail Rejection.undisplayable }
   if not draft.has_decoy() { fail Rejection.no_decoy }
+  for stone in 0..stone_count {
+    if not draft.can_judge(stone) { fail Rejection.hard_to_judge }
+  }
+
   Scene { draft }
 }
 
@@ -160,4 +174,11 @@ fn Draft.has_decoy(self) -> Bool {
   decoy = @screen_color(@decoy, @light) else return false
   answer = @screen_color(@answer, @light) else return false
   decoy.is_all_but_gray() and decoy.saturation() + decoy_margin <= answer.saturation()
+}
+
+fn Draft.can_judge(self, stone: Stone) -> Bool {
+  seen = @screen_color(stone, @light) else return false
+  revealed = @screen_color(stone, white) else return false
+  min(seen.brightness(), revealed.brightness()) >= least_brightness
+    and (stone == @answer or revealed.saturation() >= least_revealed_saturation)
 }
