@@ -13,3 +13,8 @@ input { width: 100%; margin: 0; scroll-margin-bottom: 6rem; }
 @media (max-width: 52rem) and (orientation: portrait), (max-width: 35rem) {
   .dimmer { order: -1; padding-top: 0; border-top: none; }
 }
+
+/* The panel is narrow on a phone that's on its side, and smaller swatches keep each row short. */
+@media (width > 35rem) and (max-height: 30rem) {
+  .comparison { --swatch-size: 2rem; }
+}
