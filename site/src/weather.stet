@@ -1,4 +1,5 @@
 // The planet's skies.
+import json { Json }
 import random { Rng }
 import ./color { Color }
 import ./light { Light }
@@ -9,6 +10,8 @@ pub table Weather | title: Str    | description: Str                   | sun: Co
   green_haze      | "Green haze"  | "a lime sun in a jade sky"         | Color(680, 1000, 330) | Color(240, 900, 500)
   violet_dawn     | "Violet dawn" | "a pink sun in a violet sky"       | Color(1000, 450, 800) | Color(560, 280, 1000)
 }
+
+pub Weather is Json
 
 // No two scenes have quite the same light, so the answer's screen color can't be memorized.
 pub fn Weather.light(self, edit rng: Rng) -> Light {
