@@ -58,8 +58,7 @@ pub fn drop_without(cue: Cue, picks: [Pick]) -> Int {
   claim if every pick in lacked { pick.correction == 100 } { result <= 0 }
   claim if every pick in had { pick.correction == 100 } { result >= 0 }
 
-  before = Station.all.last_where(station => station.has(cue)) else panic("no station has it")
-  after = Station.all.first_where(station => not station.has(cue)) else panic("it never goes")
+  (before, after) = (cue.station(true), cue.station(false))
   (with_it, without_it) = (accuracy(picks_at(before, picks)), accuracy(picks_at(after, picks)))
   proof roundings_add_up(
     100 - with_it,

@@ -23,7 +23,7 @@ pub type Logbook {
   // No method changes or drops a pick, even one that's added later.
   claim every method { is_start_of(old (@earlier + @picks), @earlier + @picks) }
 
-spec fn is_start_of(before: [Pick], after: [Pick]) -> Bool {
+pub spec fn is_start_of(before: [Pick], after: [Pick]) -> Bool {
   before.size <= after.size and after[..before.size] == before
 }
 

@@ -3,7 +3,10 @@ import json
 import test_tabs { BrowserTab, TestColor, css, open_blank_tab, wait }
 import ./color { Pixel }
 import ./logbook { Logbook, Pick }
+import ./plan { Plan }
 import ./plate { Stone }
+import ./station { Cue }
+import ./trial_log { TrialLog }
 
 pub const seed: u32 = 2027
 
@@ -19,6 +22,23 @@ pub fn play_on(edit book: Logbook, corrections: [i16]) {
     color = Pixel { red: u8(scene), green: 120, blue: 150 }
     book.record(book.seed, scene, Pick { stone: 0, correction, is_gray: correction == 100, color })
     book.move_on()
+  }
+}
+
+pub fn scored(correction: i16) -> Pick {
+  color = Pixel { red: 90, green: 120, blue: 150 }
+  Pick { stone: 0, correction, is_gray: correction == 100, color }
+}
+
+// Starts or resumes a trial of `cue`, and plays it until it's finished or a side runs out of scores.
+pub fn play_trial(edit log: TrialLog, cue: Cue, with_it: [i16], without_it: [i16]) {
+  log.take_up(cue, Plan(seed + u32(log.trials.size)))
+  while log.showing() is some(trial) and not trial.is_finished() {
+    outcrop = trial.outcrop(trial.scene)
+    done = List.filled_by(trial.scene, i => trial.outcrop(i)).count(it => it.station == outcrop.station)
+    scores = if outcrop.station.has(cue) { with_it } else { without_it }
+    log.record(outcrop, scored(scores.get(done) else return))
+    log.move_on()
   }
 }
 

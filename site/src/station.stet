@@ -1,4 +1,5 @@
 // The stops of an expedition. Each has one cue fewer than the one before it.
+import json { Json }
 
 pub table Cue | title: Str   | explanation: Str {
   equipment   | "Equipment"  | "You know that the case is white, so any color on it must be the light's."
@@ -6,6 +7,8 @@ pub table Cue | title: Str   | explanation: Str {
   sky         | "Sky"        | "Looking up shows you the light before it has touched anything."
   ground      | "Ground"     | "When everything around shares one tint, your eyes put it down to the light."
 }
+
+pub Cue is Json
 
 pub table Station | title: Str    | story: Str {
   camp            | "Base camp"   | "Your white sample case and your color chart are right beside the heap."
@@ -16,6 +19,16 @@ pub table Station | title: Str    | story: Str {
 }
 
 pub fn Station.has(self, cue: Cue) -> Bool { Int(cue) >= Int(self) }
+
+// The last station that has the cue, or the first that lacks it.
+pub fn Cue.station(self, has_cue: Bool) -> Station {
+  claim result.has(self) == has_cue
+
+  // The two differ in nothing else.
+  claim every other: Cue { other == self or result.has(other) == (Int(other) > Int(self)) }
+
+  Station.all[Int(self) + if has_cue { 0 } else { 1 }]
+}
 
 // The first station has every cue, and the last has none.
 claim every cue: Cue { Station.camp.has(cue) and not Station.cloth.has(cue) }
