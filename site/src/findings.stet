@@ -5,7 +5,7 @@ import ./logbook { Pick }
 import ./station { Cue, Station }
 
 // One stone's difference in one of a station's scenes moves its average by about this much.
-const least_telling_drop = 15
+pub const least_telling_drop = 15
 
 pub fn picks_at(station: Station, picks: [Pick]) -> List<Pick> {
   claim result
@@ -48,18 +48,27 @@ pub fn drop_without(cue: Cue, picks: [Pick]) -> Int {
   spec had = picks_at(Station.all[Int(cue)], picks)
   spec lacked = picks_at(Station.all[Int(cue) + 1], picks)
 
-  // It's how much farther from true gray the average pick lay, to within a point.
-  claim (
-    (result * lacked.size - total_miss(lacked)) * had.size + total_miss(had) * lacked.size
-  ).abs() <= had.size * lacked.size
+  claim is_drop(result, had, lacked)
 
   // Someone who went on to find every stone lost nothing, and someone who had been finding them all
   // gained nothing.
   claim if every pick in lacked { pick.correction == 100 } { result <= 0 }
   claim if every pick in had { pick.correction == 100 } { result >= 0 }
 
-  (before, after) = (cue.station(true), cue.station(false))
-  (with_it, without_it) = (accuracy(picks_at(before, picks)), accuracy(picks_at(after, picks)))
+  drop_between(picks_at(cue.station(true), picks), picks_at(cue.station(false), picks))
+}
+
+// It's how much farther from true gray the average pick lay, to within a point.
+pub spec fn is_drop(drop: Int, had: [Pick], lacked: [Pick]) -> Bool {
+  ((drop * lacked.size - total_miss(lacked)) * had.size + total_miss(had) * lacked.size).abs()
+    <= had.size * lacked.size
+}
+
+// How many points accuracy fell from the picks that had a cue to those that lacked it.
+pub fn drop_between(had: [Pick], lacked: [Pick]) -> Int {
+  claim is_drop(result, had, lacked)
+
+  (with_it, without_it) = (accuracy(had), accuracy(lacked))
   proof roundings_add_up(
     100 - with_it,
     total_miss(had),
@@ -88,7 +97,7 @@ spec fn is_under_margin(cost: Int, picks: [Pick]) -> Bool {
 }
 
 // Each difference is multiplied by the number of picks, which makes it whole.
-spec fn squared_differences(picks: [Pick]) -> Int {
+pub spec fn squared_differences(picks: [Pick]) -> Int {
   squares_about(total_miss(picks), picks.size, picks)
 }
 
@@ -100,7 +109,7 @@ spec fn squares_about(middle: Int, scale: Int, picks: [Pick]) -> Int {
 }
 
 // The same sum, from two totals. Saved scores are trusted, so it can be too large for an Int.
-fn scatter(picks: [Pick]) -> i128 {
+pub fn scatter(picks: [Pick]) -> i128 {
   claim result == squared_differences(picks)
 
   count = i128(picks.size)
@@ -179,6 +188,9 @@ pub fn caveat(picks: [Pick]) -> Text? {
   "Losing {names(cues)} cost you most, but that could be chance. Another expedition will help to tell."
 }
 
-fn names(cues: [Cue]) -> Text {
-  cues.map(cue => "the {cue.title.lower_ascii()}").join(" and ")
+pub fn names(cues: [Cue]) -> Text { cues.map(cue => cue.phrase()).join(" and ") }
+
+pub fn describe(drop: Int) -> Text {
+  points = drop.abs().with_noun("point", "points")
+  if drop > 0 { "Lost {points}" } else if drop < 0 { "Gained {points}" } else { "No change" }
 }

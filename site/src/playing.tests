@@ -30,12 +30,20 @@ pub fn scored(correction: i16) -> Pick {
   Pick { stone: 0, correction, is_gray: correction == 100, color }
 }
 
-// Starts or resumes a trial of `cue`, and plays it until it's finished or a side runs out of scores.
+pub fn eight(score: i16) -> List<i16> { List.filled(8, score) }
+
+// With these scores, one trial is a point short of telling.
+pub const ground_with: List<i16> = [100, 100, 100, 100, 60, 60, 60, 140]
+pub const ground_without: List<i16> = [80, 80, 80, 61, 59, 40, 40, 40]
+
+// Starts or resumes a trial of `cue`, and plays it until it's finished or a side runs out of
+// scores.
 pub fn play_trial(edit log: TrialLog, cue: Cue, with_it: [i16], without_it: [i16]) {
   log.take_up(cue, Plan(seed + u32(log.trials.size)))
   while log.showing() is some(trial) and not trial.is_finished() {
     outcrop = trial.outcrop(trial.scene)
-    done = List.filled_by(trial.scene, i => trial.outcrop(i)).count(it => it.station == outcrop.station)
+    done =
+      List.filled_by(trial.scene, i => trial.outcrop(i)).count(it => it.station == outcrop.station)
     scores = if outcrop.station.has(cue) { with_it } else { without_it }
     log.record(outcrop, scored(scores.get(done) else return))
     log.move_on()

@@ -10,6 +10,9 @@ pub table Cue | title: Str   | explanation: Str {
 
 pub Cue is Json
 
+// How it's named in a sentence.
+pub fn Cue.phrase(self) -> Text { "the {@title.lower_ascii()}" }
+
 pub table Station | title: Str    | story: Str {
   camp            | "Base camp"   | "Your white sample case and your color chart are right beside the heap."
   traverse        | "On foot"     | "You've left your equipment at camp. Nothing out here has a color you know."
@@ -25,7 +28,9 @@ pub fn Cue.station(self, has_cue: Bool) -> Station {
   claim result.has(self) == has_cue
 
   // The two differ in nothing else.
-  claim every other: Cue { other == self or result.has(other) == (Int(other) > Int(self)) }
+  claim every other: Cue {
+    other == self or result.has(other) == (Int(other) > Int(self))
+  }
 
   Station.all[Int(self) + if has_cue { 0 } else { 1 }]
 }

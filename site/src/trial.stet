@@ -38,6 +38,19 @@ pub fn Trial.outcrop(self, scene: Int) -> Outcrop {
   Outcrop { seed: step.seed, station: @cue.station(step.has_cue), weather: step.weather }
 }
 
+// The picks that were made with the cue, or without it.
+pub fn Trial.side(self, has_cue: Bool) -> List<Pick> {
+  claim result
+    == range_list(0, @picks.size).filter(i => @plan.steps[i].has_cue == has_cue).map(i => @picks[i])
+
+  var found = List<Pick>()
+  for scene, pick in @picks {
+    if @plan.steps[scene].has_cue == has_cue { found.push(pick) }
+  }
+
+  found
+}
+
 pub spec fn Trial.awaits(self, outcrop: Outcrop) -> Bool {
   not @is_finished() and @outcrop(@scene) == outcrop and @picks.get(@scene) is none
 }

@@ -1,6 +1,6 @@
 // The end of an expedition.
 import ../expedition
-import ../findings { average, caveat, drop_without, headline, most_missed, picks_at }
+import ../findings { average, caveat, describe, drop_without, headline, most_missed, picks_at }
 import ../itinerary { scene_count }
 import ../logbook { Logbook, Pick }
 import ../station { Cue, Station }
@@ -35,7 +35,7 @@ pub view Report(book: Logbook) {
     <ul class="lessons">
       for cue in Cue.all {
         <li class.missed={most_missed(@picks).has(cue)}>
-          <h3>"Without the {cue.title.lower_ascii()}"</h3>
+          <h3>"Without {cue.phrase()}"</h3>
           <strong>{describe(drop_without(cue, @picks))}</strong>
           <p>{cue.explanation}</p>
         </li>
@@ -66,9 +66,4 @@ view StationScore(station: Station, picks: List<Pick>) {
     <div class="scale"><Gauge correction={average(picks)} picks={picks}/></div>
     <strong>"{average(picks)}%"</strong>
   </div>
-}
-
-fn describe(drop: Int) -> Text {
-  points = drop.abs().with_noun("point", "points")
-  if drop > 0 { "Lost {points}" } else if drop < 0 { "Gained {points}" } else { "No change" }
 }
