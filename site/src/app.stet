@@ -1,10 +1,14 @@
 import site
 import ./expedition
+import ./itinerary { scene_count }
+import ./logbook { Logbook }
 import ./search { FullSearch, Search }
+import ./trials
 import ./views/fieldwork { Fieldwork }
 import ./views/report { Report }
 import ./views/tools { Tools }
-import ./views/trail { Trail }
+import ./views/trail { Trail, TrialTrail }
+import ./views/trial_scenes { TrialScenes }
 
 const config = site.Config { base: "./", wasm: ["site/src/darkroom"] }
 
@@ -16,7 +20,11 @@ view Page() {
   <div class="page dark">
     <header class="masthead">
       <h1>"Gray Under Another Sun"</h1>
-      <Trail book={book}/>
+      if book.is_finished() and trials.under_way is some(trial) {
+        <TrialTrail trial={trial}/>
+      } else {
+        <Trail book={book}/>
+      }
       <Tools/>
     </header>
     <main>
@@ -26,12 +34,27 @@ view Page() {
           <Fieldwork
             outcrop={outcrop}
             scene={scene}
+            scene_count={scene_count}
+            finish="See your field report"
             pick={book.picks.get(scene)}
             is_current={scene == book.scene}
+            on.pick={expedition.record(scene, value)}
+            on.next={expedition.move_on()}
           />
         }
       }
-      if book.is_finished() { <Report book={book}/> }
+      if book.is_finished() { <Homecoming book={book}/> }
     </main>
   </div>
+}
+
+// The report, or the trial that's been opened from it.
+view Homecoming(book: Logbook) {
+  var is_pooled = false
+
+  if trials.under_way is some(trial) {
+    <TrialScenes trial={trial}/>
+  } else {
+    <Report book={book} is_pooled={edit @is_pooled}/>
+  }
 }

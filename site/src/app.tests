@@ -5,8 +5,8 @@ import ./darkroom
 import ./itinerary { itinerary }
 import ./logbook { Logbook }
 import ./playing {
-  book_with, colors_at, nearest_to, open_with, pick_and_watch, picture, play_on, seed, spread,
-  stone_spots,
+  book_with, colors_at, mixed_scores, nearest_to, open_with, pick_and_watch, picture, play_on, seed,
+  spread, stone_spots,
 }
 
 with test_tabs
@@ -154,8 +154,6 @@ test "after a right answer, the slider brings back the very same picture" {
   expect colors_at(tab, spots) == before
   expect tab.is_visible("Next scene") and not tab.is_visible("Stone 1")
 }
-
-const mixed_scores: List<i16> = [100, 100, 64, 100, 140, 39, 60, 20, 43, 80, 0, 43, 0, -40, 19]
 
 test "the report gives each station's average, and what each cue's loss cost" {
   tab = open_with(book_with(mixed_scores))

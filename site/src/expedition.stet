@@ -1,7 +1,9 @@
-// The page's state.
+// The page's state for the expedition.
 import storage
+import ./chance { new_seed }
 import ./itinerary { itinerary }
 import ./logbook { Logbook, Pick }
+import ./trials
 
 var first_seed = new_seed()
 
@@ -11,8 +13,6 @@ pub live book = @saved.value
 // This lasts until the next save. A page that was already open has its own copy, and loses nothing.
 pub live is_damaged = @saved.is_unreadable and @saved.found is none
 pub live outcrops = itinerary(@book.seed)
-
-fn new_seed() -> u32 { u32(Random.below(4_000_000_000)) }
 
 pub fn record(scene: Int, pick: Pick) {
   seed = @book.seed
@@ -26,4 +26,7 @@ pub fn set_out_again() {
   @saved.change(it => it.set_out_again(seed))
 }
 
-pub fn start_over() { @saved.set(Logbook(new_seed())) }
+pub fn start_over() {
+  trials.erase()
+  @saved.set(Logbook(new_seed()))
+}

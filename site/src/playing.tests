@@ -10,6 +10,9 @@ import ./trial_log { TrialLog }
 
 pub const seed: u32 = 2027
 
+// Their costs are 22, 25, 0 and 48.
+pub const mixed_scores: List<i16> = [100, 100, 64, 100, 140, 39, 60, 20, 43, 80, 0, 43, 0, -40, 19]
+
 // A logbook with these scores, which has moved on to the next scene.
 pub fn book_with(corrections: [i16]) -> Logbook {
   var book = Logbook(seed)
@@ -53,13 +56,23 @@ pub fn play_trial(edit log: TrialLog, cue: Cue, with_it: [i16], without_it: [i16
 pub fn open_with(book: Logbook) -> BrowserTab { open_with_text(json.encode(book)) }
 
 // Each frame of a reveal lights a million points, so the tab gets few of them.
-pub fn open_with_text(saved: Str) -> BrowserTab {
+pub fn open_with_text(saved: Str, trials: Str? = none) -> BrowserTab {
   tab = open_blank_tab()
   tab.set_frame_rate(2)
   tab.store(:local, "logbook", saved)
+  tab.store(:local, "trials", trials)
   tab.visit("/")
   wait(1s)
   tab
+}
+
+// Opens the page with these trials, after an expedition with `mixed_scores`.
+pub fn open_with_trials(log: TrialLog) -> BrowserTab {
+  open_with_text(json.encode(book_with(mixed_scores)), trials: json.encode(log))
+}
+
+pub fn saved_trials(tab: BrowserTab) -> TrialLog {
+  json.decode<TrialLog>(tab.stored(:local, "trials") else "")
 }
 
 pub fn pick_and_watch(tab: BrowserTab, number: Int) {

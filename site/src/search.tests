@@ -74,3 +74,14 @@ test "going on finds the outcrop's own scene and keeps the logbook, before a pic
   expect tab.attribute(if is_picked { css(".picked") } else { "Stone 1" }, "points") == points
   expect tab.stored(:local, "logbook") == saved and tab.texts(role(:alert)).is_empty()
 }
+
+test "a trial whose scene can't be found can still be paused"
+    with test_tabs, Search = ShortSearch { barren: [0] } {
+  set_time_limit(120s)
+  tab = open_with(book_with(List.filled(15, i16(0))))
+  tab.click("Test the sky")
+  wait(1s)
+  expect tab.texts(role(:alert)) == [no_heap]
+  tab.click("Back to report")
+  expect tab.is_visible("Resume, 0 of 16 picked")
+}

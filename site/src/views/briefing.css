@@ -17,3 +17,8 @@ li {
 
 .gone { border-style: dashed; background: none; color: var(--faint); }
 .hint { margin-top: auto; color: var(--faint); font-size: 0.85rem; }
+
+/* Beside the picture in a narrow window, two missing cues only just fit in a row. */
+@media (35rem < width < 45rem) {
+  li { gap: 0.25rem; padding-inline: 0.35rem; }
+}

@@ -4,7 +4,6 @@ import worker
 import ../compose { Outcrop, usual_heap_limit }
 import ../darkroom
 import ../expedition
-import ../itinerary { scene_count }
 import ../light { Whiteness, fully_white }
 import ../logbook { Pick }
 import ../pace { Pace }
@@ -22,7 +21,17 @@ table Trouble | message: Str {
 // Waits for the next frame, and gives its time in milliseconds.
 fn next_frame() -> Int { (await Window.next_frame()).to_int_clamped() }
 
-pub view Fieldwork(outcrop: Outcrop, scene: Int, pick: Pick?, is_current: Bool) {
+// `scene` counts from 0, and `finish` is the label of the button that leaves the last one.
+pub view Fieldwork(
+  outcrop: Outcrop,
+  scene: Int,
+  scene_count: Int,
+  finish: Str,
+  pick: Pick?,
+  is_current: Bool,
+  on.pick: Pick,
+  on.next,
+) {
   // This is none until the first picture has been drawn.
   var survey: Survey? = none
   var trouble: Trouble? = none
@@ -93,7 +102,7 @@ pub view Fieldwork(outcrop: Outcrop, scene: Int, pick: Pick?, is_current: Bool) 
         if pick is some(made) {
           <Markers survey={survey} picked={made.stone} is_revealed={@is_revealed}/>
         } else if is_current {
-          <Targets survey={survey} on.pick={expedition.record(scene, survey.pick(value))}/>
+          <Targets survey={survey} on.pick={on.pick(survey.pick(value))}/>
         }
       } else if @trouble is some(trouble) {
         <div class="notice">
@@ -120,9 +129,9 @@ pub view Fieldwork(outcrop: Outcrop, scene: Int, pick: Pick?, is_current: Bool) 
               class="primary"
               aria-describedby="score"
               on.mount={element.focus(prevent_scroll: true)}
-              on.click={expedition.move_on()}
+              on.click={on.next()}
             >
-              if scene + 1 == scene_count { "See your field report" } else { "Next scene" }
+              if scene + 1 == scene_count { {finish} } else { "Next scene" }
             </button>
           </div>
         } else if pick is not none {

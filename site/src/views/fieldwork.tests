@@ -1,6 +1,6 @@
 // How a scene fits on a phone.
 import test_tabs { BrowserTab, css, wait }
-import ../playing { book_with, open_with, open_with_text, pick_and_watch, picture }
+import ../playing { book_with, mixed_scores, open_with, open_with_text, pick_and_watch, picture }
 
 with test_tabs
 
@@ -26,6 +26,10 @@ test "from 640 by 360 up, every window that's wider than it's tall shows them bo
 
   // The notice of damaged progress pushes the question down.
   tab = if each(true, false) { open_with(book_with([])) } else { open_with_text("damaged") }
+  expect_every_wide_window_to_fit(tab)
+}
+
+fn expect_every_wide_window_to_fit(tab: BrowserTab) {
   for width in [640, 667, 740, 800, 832, 833, 844, 932, 1280] {
     for height in [360, 390, 430, 480, 481, 600] {
       tab.resize(width, height)
@@ -67,4 +71,19 @@ test "the slider isn't left under the bar when the keyboard reaches it" {
   slider = tab.bounding_box("White light")
   expect tab.is_focused("White light")
   expect slider.y + slider.height <= tab.bounding_box(css(".onward")).y
+}
+
+test "a trial's scene opens with the whole picture and the question, from the foot of the report" {
+  set_time_limit(120s)
+  (width, height) = each((390, 800), (640, 360), (320, 568))
+  tab = open_with(book_with(mixed_scores))
+  tab.resize(width, height)
+  tab.click("Test the ground")
+  wait(1s)
+  for target in [picture, question, css(".trial .name"), "Back to report"] {
+    expect_on_screen(tab, target, width, height)
+  }
+
+  expect not tab.overflows_horizontally(css("html"))
+  expect_every_wide_window_to_fit(tab)
 }

@@ -12,9 +12,10 @@ small, footer p { color: var(--faint); }
 .station strong { grid-area: score; text-align: right; }
 
 .lessons { display: grid; grid-template-columns: repeat(auto-fit, minmax(13rem, 1fr)); gap: 0.75rem; margin: 0; padding: 0; }
-li { display: grid; gap: 0.4rem; align-content: start; margin: 0; padding: 0.9rem; border: 1px solid var(--line); border-radius: 0.5rem; }
+li { display: flex; flex-direction: column; gap: 0.4rem; margin: 0; padding: 0.9rem; border: 1px solid var(--line); border-radius: 0.5rem; }
 li h3 { color: var(--text); font: inherit; }
 li p { color: var(--faint); font-size: 0.82rem; }
+.actions { display: grid; gap: 0.4rem; margin-top: auto; padding-top: 0.4rem; }
 .missed { border-color: var(--ink); background: #181818; }
 
 footer { display: flex; flex-wrap: wrap; gap: 1rem 3rem; align-items: center; }

@@ -4,10 +4,11 @@ import ../findings { average, caveat, describe, drop_without, headline, most_mis
 import ../itinerary { scene_count }
 import ../logbook { Logbook, Pick }
 import ../station { Cue, Station }
+import ../trials
 import ./gauge { Gauge, Legend }
+import ./trial_button { TrialButton }
 
-pub view Report(book: Logbook) {
-  var is_pooled = false
+pub view Report(book: Logbook, edit is_pooled: Bool) {
   live picks = if @is_pooled { book.earlier + book.picks } else { book.picks }
 
   <article class="report">
@@ -19,6 +20,7 @@ pub view Report(book: Logbook) {
         "You found {@picks.count(pick => pick.is_gray)} of {@picks.size} gray stones. "
         "On average, your eyes corrected {average(@picks)}% of the light's color."
       </p>
+      if trials.is_damaged { <p role="alert">"Your saved trials couldn't be read."</p> }
       if not book.earlier.is_empty() {
         <label>
           <input type="checkbox" role="switch" checked={edit @is_pooled}/>
@@ -35,9 +37,16 @@ pub view Report(book: Logbook) {
     <ul class="lessons">
       for cue in Cue.all {
         <li class.missed={most_missed(@picks).has(cue)}>
-          <h3>"Without {cue.phrase()}"</h3>
+          <h3 id="without-{cue.name}">"Without {cue.phrase()}"</h3>
           <strong>{describe(drop_without(cue, @picks))}</strong>
           <p>{cue.explanation}</p>
+          <div class="actions">
+            <TrialButton
+              cue={cue}
+              label="Test {cue.phrase()}"
+              aria-describedby="without-{cue.name}"
+            />
+          </div>
         </li>
       }
     </ul>

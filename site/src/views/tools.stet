@@ -21,7 +21,7 @@ pub view Tools() {
 }
 
 fn offer_to_start_over() {
-  detail = "This erases all your picks, and any earlier expeditions, so that someone else can try."
+  detail = "This erases all your picks, your trials and any earlier expeditions, so that someone else can try."
   if await dialog.confirm(
     "Start over?",
     detail: detail,

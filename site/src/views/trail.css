@@ -1,10 +1,19 @@
 .trail { display: flex; gap: 1.25rem; margin: 0; padding: 0; list-style: none; --swatch-size: 0.8rem; }
-li { display: grid; gap: 0.2rem; justify-items: center; margin: 0; color: var(--faint); }
-li[aria-current] { color: var(--ink); }
+li, .progress { display: grid; gap: 0.2rem; justify-items: center; margin: 0; color: var(--faint); }
+li[aria-current], .progress { color: var(--ink); }
 .name { font-size: 0.72rem; line-height: 1; white-space: nowrap; }
 .pebbles { display: flex; gap: 0.25rem; }
 .ahead { width: var(--swatch-size); height: var(--swatch-size); border: 1px solid #484848; border-radius: var(--pebble); }
 .here { border: 2px solid var(--ink); }
+
+.trial { align-items: center; }
+.rounds { display: flex; gap: 0.75rem; }
+
+@media (max-width: 64rem) {
+  .trial { --swatch-size: 0.55rem; }
+  .trial .pebbles { gap: 0.1rem; }
+  .rounds { gap: 0.3rem; }
+}
 
 @media (max-width: 52rem) {
   .trail { order: 1; flex-basis: 100%; justify-content: space-between; gap: 0; }
