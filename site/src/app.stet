@@ -2,10 +2,11 @@ import site
 import ./expedition
 import ./itinerary { scene_count }
 import ./logbook { Logbook }
+import ./outcome { outcome_of }
 import ./search { FullSearch, Search }
 import ./trials
 import ./views/fieldwork { Fieldwork }
-import ./views/report { Report }
+import ./views/report { Report, TrialResult }
 import ./views/tools { Tools }
 import ./views/trail { Trail, TrialTrail }
 import ./views/trial_scenes { TrialScenes }
@@ -48,12 +49,14 @@ view Page() {
   </div>
 }
 
-// The report, or the trial that's been opened from it.
+// The report, or the trial or result that's been opened from it.
 view Homecoming(book: Logbook) {
   var is_pooled = false
 
   if trials.under_way is some(trial) {
     <TrialScenes trial={trial}/>
+  } else if trials.log.showing() is some(trial) and outcome_of(trial.cue, trials.log.trials) is some(outcome) {
+    <TrialResult outcome={outcome}/>
   } else {
     <Report book={book} is_pooled={edit @is_pooled}/>
   }

@@ -1,5 +1,5 @@
 import ./findings { average }
-import ./playing { eight, ground_with, ground_without, play_trial }
+import ./playing { clear_with, clear_without, eight, ground_with, ground_without, play_trial }
 import ./trial_log { TrialLog }
 
 fn outcome_in(log: TrialLog, cue: Cue) -> Outcome {
@@ -15,8 +15,7 @@ fn after_one(cue: Cue, with_it: [i16], without_it: [i16]) -> Outcome {
 fn words(outcome: Outcome) -> (Text, Text) { (outcome.headline(), outcome.figures()) }
 
 test "a loss that's well over its margin is leaned on" {
-  outcome =
-    after_one(:highlights, [100, 100, 100, 100, 80, 80, 80, 80], [70, 70, 70, 70, 50, 50, 50, 50])
+  outcome = after_one(:highlights, clear_with, clear_without)
   expect (average(outcome.had), average(outcome.lacked)) == (90, 60)
   expect words(outcome) == ("You lean on the highlights", "Lost 30 points, give or take 11")
 }

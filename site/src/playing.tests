@@ -35,6 +35,10 @@ pub fn scored(correction: i16) -> Pick {
 
 pub fn eight(score: i16) -> List<i16> { List.filled(8, score) }
 
+// These lose 30 points, give or take 11.
+pub const clear_with: List<i16> = [100, 100, 100, 100, 80, 80, 80, 80]
+pub const clear_without: List<i16> = [70, 70, 70, 70, 50, 50, 50, 50]
+
 // With these scores, one trial is a point short of telling.
 pub const ground_with: List<i16> = [100, 100, 100, 100, 60, 60, 60, 140]
 pub const ground_without: List<i16> = [80, 80, 80, 61, 59, 40, 40, 40]

@@ -1,8 +1,9 @@
-// The end of an expedition.
+// The end of an expedition, and of a trial.
 import ../expedition
 import ../findings { average, caveat, describe, drop_without, headline, most_missed, picks_at }
 import ../itinerary { scene_count }
 import ../logbook { Logbook, Pick }
+import ../outcome { Outcome }
 import ../station { Cue, Station }
 import ../trials
 import ./gauge { Gauge, Legend }
@@ -30,7 +31,7 @@ pub view Report(book: Logbook, edit is_pooled: Bool) {
     </header>
     <div class="stations">
       for station in Station.all {
-        <StationScore station={station} picks={picks_at(station, @picks)}/>
+        <Score title={station.title} detail={cues_at(station)} picks={picks_at(station, @picks)}/>
       }
       <div class="station"><div class="scale"><Legend/></div></div>
     </div>
@@ -62,17 +63,54 @@ pub view Report(book: Logbook, edit is_pooled: Bool) {
   </article>
 }
 
-view StationScore(station: Station, picks: List<Pick>) {
-  cues = Cue.all.filter(cue => station.has(cue)).map(cue => cue.title.lower_ascii())
+pub view TrialResult(outcome: Outcome) {
+  cue = outcome.cue
 
+  <article class="report">
+    <header>
+      <p class="eyebrow">"Trial result"</p>
+      <h2 tabindex="-1" autofocus>{outcome.headline()}</h2>
+      <strong class="figures">{outcome.figures()}</strong>
+      <p class="summary">
+        "This counts {outcome.trial_count.with_noun("finished trial", "finished trials")}, with "
+        "{outcome.had.size} picks on each side."
+      </p>
+    </header>
+    <div class="stations">
+      <Score title="With {cue.phrase()}" detail={cue.station(true).title} picks={outcome.had}/>
+      <Score
+        title="Without {cue.phrase()}"
+        detail={cue.station(false).title}
+        picks={outcome.lacked}
+      />
+      <div class="station"><div class="scale"><Legend/></div></div>
+    </div>
+    <footer>
+      <p>
+        "You lose points when your picks lie farther from true gray, on either side. A loss counts if "
+        "it's at least 15 points, and at least the give or take. One trial can still miss a modest "
+        "loss, and more give a steadier reading."
+      </p>
+      <div class="row">
+        <TrialButton cue={cue} label="Test it again"/>
+        <button class="primary" on.click={trials.close()}>"Back to report"</button>
+      </div>
+    </footer>
+  </article>
+}
+
+view Score(title: Str, detail: Str, picks: List<Pick>) {
   <div class="station">
     <div>
-      <h3>{station.title}</h3>
-      <small>
-        if cues.is_empty() { "only the stones" } else { {cues.join(", ")} }
-      </small>
+      <h3>{title}</h3>
+      <small>{detail}</small>
     </div>
     <div class="scale"><Gauge correction={average(picks)} picks={picks}/></div>
     <strong>"{average(picks)}%"</strong>
   </div>
+}
+
+fn cues_at(station: Station) -> Text {
+  cues = Cue.all.filter(cue => station.has(cue)).map(cue => cue.title.lower_ascii())
+  if cues.is_empty() { "only the stones" } else { cues.join(", ") }
 }
