@@ -55,7 +55,8 @@ view Homecoming(book: Logbook) {
 
   if trials.under_way is some(trial) {
     <TrialScenes trial={trial}/>
-  } else if trials.log.showing() is some(trial) and outcome_of(trial.cue, trials.log.trials) is some(outcome) {
+  } else if trials.log.showing() is some(trial)
+      and outcome_of(trial.cue, trials.log.trials) is some(outcome) {
     <TrialResult outcome={outcome}/>
   } else {
     <Report book={book} is_pooled={edit @is_pooled}/>

@@ -175,9 +175,8 @@ test "the report gives each station's average, and what each cue's loss cost" {
 
 fn expect_too_soon(tab: BrowserTab) {
   expect tab.texts(css("h2")) == ["Too soon to tell which cue you lean on"]
-  expect tab.texts(css("h2 + .caveat")) == [
-    "Losing the ground cost you most, but that could be chance. Another expedition will help to tell.",
-  ]
+  expect tab.texts(css("h2 + .caveat"))
+    == ["Losing the ground cost you most, but that could be chance. A trial will help to tell."]
   expect tab.count(css(".missed")) == 0
 }
 

@@ -185,7 +185,7 @@ pub fn caveat(picks: [Pick]) -> Text? {
 
   cues = costliest(picks)
   if cues.is_empty() or not most_missed(picks).is_empty() { return none }
-  "Losing {names(cues)} cost you most, but that could be chance. Another expedition will help to tell."
+  "Losing {names(cues)} cost you most, but that could be chance. A trial will help to tell."
 }
 
 pub fn names(cues: [Cue]) -> Text { cues.map(cue => cue.phrase()).join(" and ") }

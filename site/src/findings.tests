@@ -57,7 +57,7 @@ test "a cost that equals the margin counts, and one that's a hair under it doesn
 test "a tie that could be chance names both cues in the line under the headline" {
   picks = book_with([100, 100, 100, 100, 100, 40, 80, 80, 80, 100, 80, 0, 60, 60, 60]).picks
   expect caveat(picks)
-    == "Losing the equipment and the sky cost you most, but that could be chance. Another expedition will help to tell."
+    == "Losing the equipment and the sky cost you most, but that could be chance. A trial will help to tell."
 }
 
 test "a cost under 15 gets no line about chance, however the picks are scattered" {

@@ -29,6 +29,8 @@ pub fn record(outcrop: Outcrop, pick: Pick) { @saved.change(it => it.record(outc
 
 pub fn move_on() { @saved.change(it => it.move_on()) }
 
+pub fn open_result(cue: Cue) { @saved.change(it => it.open_result(cue)) }
+
 pub fn close() { @saved.change(it => it.close()) }
 
 pub fn erase() { @saved.set(TrialLog()) }

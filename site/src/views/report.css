@@ -15,7 +15,9 @@ small, footer p { color: var(--faint); }
 li { display: flex; flex-direction: column; gap: 0.4rem; margin: 0; padding: 0.9rem; border: 1px solid var(--line); border-radius: 0.5rem; }
 li h3 { color: var(--text); font: inherit; }
 li p { color: var(--faint); font-size: 0.82rem; }
-.actions { display: grid; gap: 0.4rem; margin-top: auto; padding-top: 0.4rem; }
+.testing { display: grid; gap: 0.4rem; margin-top: auto; padding-top: 0.4rem; }
+.tested { display: grid; gap: 0.2rem; padding-block: 0.7rem 0.3rem; border-top: 1px solid var(--line); }
+.tested .verdict { color: var(--ink); font-size: 1rem; line-height: 1.25; }
 .missed { border-color: var(--ink); background: #181818; }
 
 footer { display: flex; flex-wrap: wrap; gap: 1rem 3rem; align-items: center; }

@@ -1,9 +1,10 @@
 // The end of an expedition, and of a trial.
+import ../conclusion { conclude }
 import ../expedition
-import ../findings { average, caveat, describe, drop_without, headline, most_missed, picks_at }
+import ../findings { average, describe, drop_without, picks_at }
 import ../itinerary { scene_count }
 import ../logbook { Logbook, Pick }
-import ../outcome { Outcome }
+import ../outcome { Outcome, outcome_of }
 import ../station { Cue, Station }
 import ../trials
 import ./gauge { Gauge, Legend }
@@ -11,12 +12,13 @@ import ./trial_button { TrialButton }
 
 pub view Report(book: Logbook, edit is_pooled: Bool) {
   live picks = if @is_pooled { book.earlier + book.picks } else { book.picks }
+  live conclusion = conclude(@picks, trials.log.trials)
 
   <article class="report">
     <header>
       <p class="eyebrow">"Field report"</p>
-      <h2 tabindex="-1" autofocus>{headline(@picks)}</h2>
-      if caveat(@picks) is some(line) { <p class="caveat">{line}</p> }
+      <h2 tabindex="-1" autofocus>{@conclusion.headline}</h2>
+      if @conclusion.caveat is some(line) { <p class="caveat">{line}</p> }
       <p class="summary">
         "You found {@picks.count(pick => pick.is_gray)} of {@picks.size} gray stones. "
         "On average, your eyes corrected {average(@picks)}% of the light's color."
@@ -37,18 +39,7 @@ pub view Report(book: Logbook, edit is_pooled: Bool) {
     </div>
     <ul class="lessons">
       for cue in Cue.all {
-        <li class.missed={most_missed(@picks).has(cue)}>
-          <h3 id="without-{cue.name}">"Without {cue.phrase()}"</h3>
-          <strong>{describe(drop_without(cue, @picks))}</strong>
-          <p>{cue.explanation}</p>
-          <div class="actions">
-            <TrialButton
-              cue={cue}
-              label="Test {cue.phrase()}"
-              aria-describedby="without-{cue.name}"
-            />
-          </div>
-        </li>
+        <Card cue={cue} drop={drop_without(cue, @picks)} is_marked={@conclusion.marked.has(cue)}/>
       }
     </ul>
     <footer>
@@ -56,11 +47,35 @@ pub view Report(book: Logbook, edit is_pooled: Bool) {
         "Each pebble is a stone that you picked, in white light. You lose points when your picks lie "
         "farther from true gray, on either side. Scattered picks need a bigger loss to count. Three "
         "scenes to a station is a small sample, and you learn as you go. More expeditions give a "
-        "steadier reading."
+        "steadier reading, and a trial tests one cue properly, in 16 scenes."
       </p>
       <button class="primary" on.click={expedition.set_out_again()}>"Set out again"</button>
     </footer>
   </article>
+}
+
+view Card(cue: Cue, drop: Int, is_marked: Bool) {
+  live outcome = outcome_of(cue, trials.log.trials)
+  heading: HtmlName = "without-{cue.name}"
+
+  <li class.missed={is_marked}>
+    <h3 id={heading}>"Without {cue.phrase()}"</h3>
+    <strong>{describe(drop)}</strong>
+    <p>{cue.explanation}</p>
+    <div class="testing">
+      if @outcome is some(outcome) {
+        <div class="tested">
+          <p class="eyebrow">"From {outcome.trial_count.with_noun("trial", "trials")}"</p>
+          <p class="verdict">{outcome.headline()}</p>
+          <p>{outcome.figures()}</p>
+        </div>
+        <button aria-describedby={heading} on.click={trials.open_result(cue)}>
+          "See the result"
+        </button>
+      }
+      <TrialButton cue={cue} label="Test {cue.phrase()}" aria-describedby={heading}/>
+    </div>
+  </li>
 }
 
 pub view TrialResult(outcome: Outcome) {

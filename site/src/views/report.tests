@@ -1,8 +1,9 @@
 // What the page says of finished trials.
+import json
 import test_tabs { BrowserTab, css, wait }
 import ../playing {
-  clear_with, clear_without, eight, ground_with, ground_without, open_with_trials, pick_and_watch,
-  play_trial, saved_trials,
+  book_with, clear_with, clear_without, eight, ground_with, ground_without, mixed_scores,
+  open_with_text, open_with_trials, pick_and_watch, play_on, play_trial, saved_trials,
 }
 import ../trial_log { TrialLog }
 
@@ -87,4 +88,104 @@ test "a trial that's paused in its last reveal is finished by resuming it" {
   wait(7s)
   tab.click("See the result")
   expect tab.texts(css("h2")) == ["You lean on the sky"]
+}
+
+fn report_after(take log: TrialLog) -> BrowserTab {
+  log.close()
+  open_with_trials(log)
+}
+
+// What a cue's card says of its trials.
+fn on_card(tab: BrowserTab, cue: Cue) -> List<Text> {
+  tab.texts(css(".lessons li:nth-child({Int(cue) + 1}) .tested p"))
+}
+
+test "a cue that a trial bears out takes the headline, and the expedition's figures stay" {
+  tab = report_after(after_one(:highlights, clear_with, clear_without))
+  expect tab.texts(css("h2")) == ["Your trials show that you lean on the highlights"]
+  expect tab.texts(css(".missed h3")) == ["Without the highlights"]
+    and tab.count(css(".caveat")) == 0
+  expect on_card(tab, :highlights)
+    == ["From 1 trial", "You lean on the highlights", "Lost 30 points, give or take 11"]
+  expect tab.count(css(".tested")) == 1
+
+  expect tab.texts(css(".summary"))
+    == ["You found 3 of 15 gray stones. On average, your eyes corrected 51% of the light's color."]
+  expect tab.texts(css(".station strong")) == ["88%", "93%", "41%", "41%", "-7%"]
+  expect tab.texts(css(".lessons strong"))
+    == ["Lost 22 points", "Lost 25 points", "No change", "Lost 48 points"]
+
+  tab.click("See the result")
+  expect_result(tab, "You lean on the highlights", "Lost 30 points, give or take 11")
+}
+
+test "a trial that's too soon to tell leaves the headline alone, even with a second nearly done" {
+  set_time_limit(120s)
+  first = after_one(:ground, ground_with, ground_without)
+  tab = report_after(at_last_scene(first, :ground, ground_with, ground_without))
+  expect tab.texts(css("h2")) == ["Too soon to tell which cue you lean on"]
+  expect tab.texts(css(".caveat"))
+    == ["Losing the ground cost you most, but that could be chance. A trial will help to tell."]
+  too_soon = "Too soon to tell whether you lean on the ground"
+  expect on_card(tab, :ground) == ["From 1 trial", too_soon, "Lost 20 points, give or take 21"]
+  expect tab.count(css(".missed")) == 0
+
+  // Its result can't start a second unfinished trial.
+  tab.click("See the result")
+  expect_result(tab, too_soon, "Lost 20 points, give or take 21")
+  tab.click("Resume, 15 of 16 picked")
+  expect tab.has_text(css(".eyebrow"), "Scene 16 of 16") and saved_trials(tab).trials.size == 2
+}
+
+// After two expeditions that together, but not apart, say "You leaned most on the ground".
+fn second_report_after(take log: TrialLog) -> BrowserTab {
+  var book = book_with(mixed_scores)
+  book.set_out_again(book.seed)
+  play_on(edit book, mixed_scores)
+  log.close()
+  open_with_text(json.encode(book), trials: json.encode(log))
+}
+
+test "several cues are named in the cards' order, with or without earlier expeditions" {
+  var log = after_one(:ground, ground_with, ground_without)
+  play_trial(edit log, :highlights, clear_with, clear_without)
+  play_trial(edit log, :sky, eight(85), eight(71))
+  play_trial(edit log, :ground, ground_with, ground_without)
+  tab = second_report_after(log)
+  if each(false, true) { tab.click("Include 1 earlier expedition") }
+  expect tab.texts(css("h2")) == ["Your trials show that you lean on the highlights and the ground"]
+  expect tab.texts(css(".missed h3")) == ["Without the highlights", "Without the ground"]
+  expect on_card(tab, :ground)
+    == ["From 2 trials", "You lean on the ground", "Lost 20 points, give or take 14"]
+  expect on_card(tab, :sky)
+    == ["From 1 trial", "No sign that you lean on the sky", "Lost 14 points, give or take 0"]
+}
+
+test "the expeditions' own finding gives way only to one from a trial" {
+  (without_it, headline, marked) = each(
+    (eight(71), "You leaned most on the ground", "Without the ground"),
+    (eight(70), "Your trials show that you lean on the sky", "Without the sky"),
+  )
+  tab = second_report_after(after_one(:sky, eight(85), without_it))
+  tab.click("Include 1 earlier expedition")
+
+  // They're still included after a look at the result.
+  tab.click("See the result")
+  tab.click("Back to report")
+  expect tab.texts(css("h2")) == [headline] and tab.texts(css(".missed h3")) == [marked]
+}
+
+test "on a phone, the result and the report open at their headlines, and don't scroll sideways" {
+  var log = after_one(:ground, ground_with, ground_without)
+  for cue in Cue.all { play_trial(edit log, cue, clear_with, clear_without) }
+  play_trial(edit log, :ground, clear_with[..5], clear_without[..5])
+  tab = report_after(log)
+  (width, height) = each((390, 800), (640, 360), (320, 568))
+  tab.resize(width, height)
+  for button in [css(".lessons li:last-child button", text: "See the result"), "Back to report"] {
+    tab.click(button)
+    headline = tab.bounding_box(css("h2"))
+    expect 0.0 <= headline.y and headline.y + headline.height <= F64(height)
+    expect not tab.overflows_horizontally(css("html"))
+  }
 }
