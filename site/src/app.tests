@@ -278,7 +278,7 @@ test "on a phone, the last scene leads to the report, and that to a new expediti
 test "the explanation opens and closes" {
   tab = open_with(book_with(mixed_scores))
   tab.click("How it works")
-  expect tab.is_visible("Paint times light")
+  expect tab.is_visible("Paint times light") and tab.has_text(css("dialog"), "put one cue on trial")
   tab.click("Back to the field")
   expect not tab.is_visible("Paint times light")
 }

@@ -50,7 +50,12 @@ view Explanation(on.close) {
         "light, and your field report shows which loss cost you most."
       </p>
       <p>
-        "For a fair trial, turn off any night mode, and give your eyes a few seconds with each scene."
+        "From the report, you can put one cue on trial. A trial has 16 scenes, half with the cue and "
+        "half without, under the same skies and mixed so that practice helps both alike. You can pause "
+        "it, and a cue's finished trials count together. One trial can still miss a modest loss."
+      </p>
+      <p>
+        "For a fair reading, turn off any night mode, and give your eyes a few seconds with each scene."
       </p>
       <button class="primary" on.click={on.close()}>"Back to the field"</button>
     </div>
