@@ -5,7 +5,7 @@ import ./darkroom
 import ./itinerary { itinerary }
 import ./logbook { Logbook }
 import ./playing {
-  book_with, colors_at, mixed_scores, nearest_to, open_with, pick_and_watch, picture, play_on, seed,
+  book_with, colors_at, mixed_scores, open_with, pick_and_watch, picture, pin_of, play_on, seed,
   spread, stone_spots,
 }
 
@@ -15,7 +15,6 @@ test "the light turns white slowly, and then just the tagged stone is gray on th
   set_time_limit(120s)
   tab = open_with(book_with([]))
   spots = stone_spots(tab)
-  gray_stone = tab.bounding_box("Stone 6")
   gray_outline = tab.attribute("Stone 6", "points")
   before = colors_at(tab, spots).map(spread)
   expect before[0] + 20 < before[5] and tab.count(css(".tag")) == 0
@@ -32,7 +31,9 @@ test "the light turns white slowly, and then just the tagged stone is gray on th
   after = colors_at(tab, spots).map(spread)
   expect after[5] == 0 and after.count(it => it < 8) == 1
   expect tab.texts(css(".tag")) == ["Yours: decoy", "True gray"]
-  expect tab.bounding_box(css(".tag.gray")).overlaps(gray_stone)
+  (x, y) = pin_of(tab, "True gray")
+  scale = tab.bounding_box(picture).width / 1200.0
+  expect spread(tab.color_at(picture, F64(x) * scale, F64(y) * scale)) == 0
   expect tab.attribute(css(".answer"), "points") == gray_outline
   expect tab.is_visible("Next scene")
 }
@@ -207,7 +208,7 @@ test "coming back from too far to gray is a gain, though the average falls" {
   expect tab.count(css(".missed")) == 0
 }
 
-test "each tag is on the stone that it names, and only neutral paint counts as found" {
+test "each tag leads to the stone that it names, and only neutral paint counts as found" {
   set_time_limit(120s)
   draft = compose(itinerary(seed)[14], darkroom.width, darkroom.height).draft
   gray = draft.paints.find_where(paint => paint.is_neutral()) else panic("no stone is gray")
@@ -219,11 +220,11 @@ test "each tag is on the stone that it names, and only neutral paint counts as f
   )
 
   tab = open_with(book_with(List.filled(14, i16(0))))
-  spots = stone_spots(tab)
   pick_and_watch(tab, picked + 1)
   expect tab.count(css(".tag")) == tags.size
   for (name, stone) in tags {
-    expect nearest_to(tab, css(".tag", text: name), spots) == stone
+    (x, y) = pin_of(tab, name)
+    expect draft.plate.samples[y * 1200 + x].surface == stone
   }
 
   expect tab.is_visible("That's the gray one") == (picked == gray)
@@ -232,7 +233,7 @@ test "each tag is on the stone that it names, and only neutral paint counts as f
   expect tab.has_text(css(".summary"), "You found {found} of 15 gray stones.")
 }
 
-test "a tag doesn't slip onto the stone in front of its own" {
+test "a tag's pin doesn't slip onto the stone in front of its own" {
   set_time_limit(120s)
 
   // In this heap, the decoy hides the foot of the gray stone.
@@ -242,9 +243,7 @@ test "a tag doesn't slip onto the stone in front of its own" {
   tab = open_with(book)
   tab.resize(each(390, 1700), 896)
   pick_and_watch(tab, 4)
-  (frame, tag) = (tab.bounding_box(picture), tab.bounding_box(css(".tag.gray")))
-  x = ((tag.x + tag.width / 2.0 - frame.x) * 1200.0 / frame.width).to_int_clamped()
-  y = ((tag.y + tag.height / 2.0 - frame.y) * 800.0 / frame.height).to_int_clamped()
+  (x, y) = pin_of(tab, tab.texts(css(".tag.gray"))[0])
   expect draft.plate.samples[y * 1200 + x].surface == draft.answer
 }
 

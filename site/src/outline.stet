@@ -11,13 +11,13 @@ pub spec fn Point.is_on(self, plate: Plate, stone: Stone) -> Bool {
     and plate.samples[@y * plate.width + @x].surface == stone
 }
 
-// The stone's tag is centered on `tag`.
-pub data Outline { tag: Point, corners: List<Point> }
+// The line from the stone's tag ends at `pin`.
+pub data Outline { pin: Point, corners: List<Point> }
 
 const corner_count = 72
 
 pub fn Outline.around(plate: Plate, stone: Stone) -> Outline {
-  claim result.tag.is_on(plate, stone)
+  claim result.pin.is_on(plate, stone)
 
   center = center_of(plate, stone)
   corners = List.filled_by(
@@ -25,9 +25,7 @@ pub fn Outline.around(plate: Plate, stone: Stone) -> Outline {
     i => farthest(plate, stone, center, tau * F64(i) / F64(corner_count)),
   )
 
-  // A tag hangs halfway down to its stone's foot, to leave the color in view.
-  foot = farthest(plate, stone, center, tau / 4.0)
-  Outline { tag: nearest(plate, stone, Point { x: center.x, y: (center.y + foot.y) / 2 }), corners }
+  Outline { pin: nearest(plate, stone, center), corners }
 }
 
 // The stone's own pixel that's nearest to `aim`.

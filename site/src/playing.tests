@@ -95,12 +95,21 @@ pub fn stone_spots(tab: BrowserTab) -> List<(F64, F64)> {
   })
 }
 
-// The stone whose spot is nearest to the middle of `target`.
-pub fn nearest_to(tab: BrowserTab, target: Str, spots: [(F64, F64)]) -> Int {
-  (frame, box) = (tab.bounding_box(picture), tab.bounding_box(target))
-  (x, y) = (box.x + box.width / 2.0 - frame.x, box.y + box.height / 2.0 - frame.y)
-  distances = spots.map(spot => (spot.0 - x).hypot(spot.1 - y).to_int_clamped())
-  distances.find(distances.min() else 0) else panic("there are no stones")
+// Follows the line that starts under a tag, and gives the pixel of the picture that its pin is on.
+pub fn pin_of(tab: BrowserTab, name: Str) -> (Int, Int) {
+  (frame, tag) = (tab.bounding_box(picture), tab.bounding_box(css(".tag", text: name)))
+  scale = 1200.0 / frame.width
+  (x, y) = (tag.x + tag.width / 2.0 - frame.x, tag.y + tag.height / 2.0 - frame.y)
+  for i, pin in tab.bounding_boxes(css(".pin")) {
+    path = tab.attribute(css(".tags g:nth-child({i + 1}) .leader"), "d") else ""
+    [x1, y1, x2, y2] = path.words().list().filter_map(word => word.to_float()) else continue
+    if (x1 / scale - x).hypot(y1 / scale - y) > 1.0 { continue }
+    expect (pin.x + pin.width / 2.0 - frame.x).is_near(x2 / scale, 1.0)
+    expect (pin.y + pin.height / 2.0 - frame.y).is_near(y2 / scale, 1.0)
+    return (x2.to_int_clamped(), y2.to_int_clamped())
+  }
+
+  panic("no line starts under that tag")
 }
 
 pub fn colors_at(tab: BrowserTab, spots: [(F64, F64)]) -> List<TestColor> {

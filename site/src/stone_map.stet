@@ -1,6 +1,6 @@
 // Which stone the picture shows at each of its pixels, so that a click can go by the picture.
 import ./outline { Point }
-import ./plate { Plate, Stone, Surface }
+import ./plate { Plate, Stone, Surface, stone_count }
 
 // `surfaces` has one for each pixel, row by row.
 pub data StoneMap { width: Size, height: Size, surfaces: List<Surface> }
@@ -17,6 +17,13 @@ pub fn StoneMap.new(plate: Plate) -> StoneMap {
 pub fn StoneMap.stone_at(self, point: Point) -> Stone? {
   if not (0 <= point.x < @width and 0 <= point.y < @height) { return none }
   Stone.of(Int(@surfaces[point.y * @width + point.x]))
+}
+
+// The first row of pixels that shows a stone, and the last.
+pub fn StoneMap.heap_rows(self) -> (Int, Int) {
+  first = @surfaces.find_where(it => it < stone_count) else panic("there's no heap")
+  last = @surfaces.find_last_where(it => it < stone_count) else panic("there's no heap")
+  (first / @width, last / @width)
 }
 
 // Every point gives the stone that it's on, and no point gives any other.

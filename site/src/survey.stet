@@ -19,7 +19,7 @@ pub fn Survey.new(scene: Scene) -> Survey {
   claim result.describes(scene)
   claim result.map.is_map_of(scene.draft.plate)
   claim every stone, specimen in result.specimens {
-    specimen.outline.tag.is_on(scene.draft.plate, stone)
+    specimen.outline.pin.is_on(scene.draft.plate, stone)
   }
 
   // The swatches and figures that are shown after the reveal bear the rules out.

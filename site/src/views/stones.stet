@@ -4,6 +4,7 @@ import ../darkroom
 import ../outline { Outline, Point }
 import ../plate { Stone, stone_count }
 import ../survey { Survey }
+import ../tags { tags_for }
 
 // The stone that a pointer went down on, if any. A click's own position won't do, since the browser
 // rounds it, and moves a finger's onto a button nearby.
@@ -71,19 +72,34 @@ pub view Markers(survey: Survey, picked: Stone, is_revealed: Bool) {
       <polygon class="answer" points={points(survey.specimens[survey.answer].outline)}/>
     }
   </svg>
-  if is_revealed {
-    for stone in survey.notable(picked) {
-      spot = survey.specimens[stone].outline.tag
+  if is_revealed { <Tags survey={survey} picked={picked}/> }
+}
+
+view Tags(survey: Survey, picked: Stone) {
+  live tags = tags_for(survey, picked)
+
+  <div class="tags">
+    <svg viewBox="0 0 {darkroom.width} {darkroom.height}" aria-hidden="true">
+      for tag in @tags {
+        line = "M {tag.center.x} {tag.center.y} L {tag.pin.x} {tag.pin.y}"
+        <g>
+          <path class="casing" d={line}/>
+          <circle class="pin" cx={tag.pin.x} cy={tag.pin.y} r="9"/>
+          <path class="leader" d={line}/>
+        </g>
+      }
+    </svg>
+    for tag in @tags {
       <span
         class="tag"
-        class.gray={stone == survey.answer}
-        style.left="{F64(spot.x * 100) / F64(darkroom.width)}%"
-        style.top="{F64(spot.y * 100) / F64(darkroom.height)}%"
+        class.gray={tag.stone == survey.answer}
+        style.left="{F64(tag.center.x * 100) / F64(darkroom.width)}%"
+        style.top="{F64(tag.center.y * 100) / F64(darkroom.height)}%"
       >
-        {survey.name_of(stone, picked)}
+        {survey.name_of(tag.stone, picked)}
       </span>
     }
-  }
+  </div>
 }
 
 fn points(outline: Outline) -> Text {

@@ -1,11 +1,14 @@
-// Which stone a pointer picks. The labels count from 1, so "Stone 7" is stone 6 here.
+// Which stone a pointer picks, and where the tags go. The labels count from 1, so "Stone 7" is
+// stone 6 here.
 import json
 import random
 import test_tabs { css, wait }
 import ../compose { compose }
 import ../itinerary { itinerary }
 import ../plate { Plate }
-import ../playing { book_with, click_at, logged_stone, open_with, seed }
+import ../playing {
+  book_with, click_at, logged_stone, open_with, pick_and_watch, picture, pin_of, seed,
+}
 
 with test_tabs
 
@@ -116,4 +119,43 @@ test "a click that no pointer made picks its button's stone, whatever was presse
   wait(1s)
   tab.fire_event("Stone 3", "click")
   expect logged_stone(tab) == 2
+}
+
+test "in any window, the tags keep apart, lead to their stones, and cover none of the gray one" {
+  set_time_limit(120s)
+
+  // In the first scene the three stones touch, and "Yours: decoy" is the longest name.
+  (scene, picked) = each((4, 3), (0, 1), (0, 0))
+  draft = compose(itinerary(seed)[scene], darkroom.width, darkroom.height).draft
+  tab = open_with(book_with(List.filled(scene, i16(0))))
+  pick_and_watch(tab, picked + 1)
+  for (width, height) in [(390, 800), (640, 360), (320, 568), (568, 320), (1280, 800)] {
+    tab.resize(width, height)
+    (frame, boxes) = (tab.bounding_box(picture), tab.bounding_boxes(css(".tag")))
+    scale = 1200.0 / frame.width
+    for i, name in tab.texts(css(".tag")) {
+      stone = if name == "True gray" {
+        draft.answer
+      } else if name == "Decoy" {
+        draft.decoy
+      } else {
+        picked
+      }
+
+      (pin_x, pin_y) = pin_of(tab, name)
+      expect shown_at(draft.plate, pin_x, pin_y) == stone
+
+      box = boxes[i]
+      expect boxes.count(other => other.overlaps(box)) == 1
+      (left, top) = ((box.x - frame.x) * scale, (box.y - frame.y) * scale)
+      (right, bottom) = (left + box.width * scale, top + box.height * scale)
+      expect 0.0 <= left and right <= min(left + 320.0, 1200.0)
+      expect 0.0 <= top and bottom <= min(top + 60.0, 800.0)
+      expect every y in top.to_int_clamped()..bottom.to_int_clamped() {
+        every x in left.to_int_clamped()..right.to_int_clamped() {
+          shown_at(draft.plate, x, y) != draft.answer
+        }
+      }
+    }
+  }
 }
