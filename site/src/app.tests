@@ -282,6 +282,16 @@ test "the explanation opens and closes" {
   expect not tab.is_visible("Paint times light")
 }
 
+test "on a small phone, the explanation opens at its beginning, and the keyboard closes it" {
+  tab = open_with(book_with(mixed_scores))
+  tab.resize(each(320, 640), 480)
+  tab.click("How it works")
+  expect tab.bounding_box(css("dialog h2")).y >= tab.bounding_box(css("dialog")).y
+  tab.press("tab")
+  tab.press("enter")
+  expect not tab.is_visible("Paint times light")
+}
+
 test "starting over asks first, and cuts a reveal short" {
   set_time_limit(120s)
   tab = open_with(book_with(List.filled(14, i16(0))))

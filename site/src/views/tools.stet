@@ -35,7 +35,8 @@ fn offer_to_start_over() {
 view Explanation(on.close) {
   <dialog.Dialog aria-label="About the game" on.close={on.close()}>
     <div class="stack">
-      <h2>"Paint times light"</h2>
+      // With the focus on the button, a short window would open it at its end.
+      <h2 tabindex="-1" autofocus>"Paint times light"</h2>
       <p>
         "What reaches your eye is a stone's color multiplied by the light's. Your brain guesses the "
         "light and takes it back out, which is why snow still looks white at sunset."
