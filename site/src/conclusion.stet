@@ -28,6 +28,10 @@ pub fn conclude(picks: [Pick], trials: [Trial]) -> Conclusion {
   if marked.is_empty() {
     Conclusion { headline: headline(picks), caveat: caveat(picks), marked: most_missed(picks) }
   } else {
-    Conclusion { headline: "Your trials show that you lean on {names(marked)}", caveat: none, marked }
+    Conclusion {
+      headline: "Your trials show that you lean on {names(marked)}",
+      caveat: none,
+      marked,
+    }
   }
 }

@@ -67,12 +67,10 @@ pub fn Outcome.is_leaned_on(self) -> Bool {
   @cost >= least_telling_drop and @cost >= @margin
 }
 
+// If some number of points reaches the margin, so does any greater one.
 proof fn squares_grow(less: Int, more: Int, n: Int) {
   require 0 <= less <= more, n >= 0
   claim less * less * n * (n - 1) * n * n <= more * more * n * (n - 1) * n * n
-
-  prove less * less <= more * more
-  prove n * (n - 1) * n * n >= 0
 }
 
 pub fn Outcome.headline(self) -> Text {

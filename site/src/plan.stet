@@ -78,6 +78,7 @@ pub proof fn sides_have_the_same_skies(plan: Plan, weather: Weather) {
 pub proof fn sides_come_equally_early(plan: Plan, has_cue: Bool) {
   claim tally(plan.steps, has_cue, 16) == (8, 68)
 
+  // The sides are level again at the end of every round.
   prove tally(plan.steps, has_cue, 4) == (2, 5)
   prove tally(plan.steps, has_cue, 8) == (4, 18)
   prove tally(plan.steps, has_cue, 12) == (6, 39)
