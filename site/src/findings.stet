@@ -175,9 +175,11 @@ pub fn headline(picks: [Pick]) -> Text {
   } else if most_missed(picks).is_empty() {
     "Too soon to tell which cue you lean on"
   } else {
-    "You leaned most on {names(most_missed(picks))}"
+    leaned_most_on(most_missed(picks))
   }
 }
+
+pub fn leaned_most_on(cues: [Cue]) -> Text { "You leaned most on {names(cues)}" }
 
 // The line that goes under a headline which was held back.
 pub fn caveat(picks: [Pick]) -> Text? {

@@ -161,7 +161,7 @@ test "several cues are named in the cards' order, with or without earlier expedi
     == ["From 1 trial", "No sign that you lean on the sky", "Lost 14 points, give or take 0"]
 }
 
-test "the expeditions' own finding gives way only to one from a trial" {
+test "the expeditions' own finding gives way to another cue's trial only if that shows a lean" {
   (without_it, headline, marked) = each(
     (eight(71), "You leaned most on the ground", "Without the ground"),
     (eight(70), "Your trials show that you lean on the sky", "Without the sky"),
@@ -173,6 +173,79 @@ test "the expeditions' own finding gives way only to one from a trial" {
   tab.click("See the result")
   tab.click("Back to report")
   expect tab.texts(css("h2")) == [headline] and tab.texts(css(".missed h3")) == [marked]
+}
+
+fn report_on(scores: [i16], take log: TrialLog) -> BrowserTab {
+  log.close()
+  open_with_text(json.encode(book_with(scores)), trials: json.encode(log))
+}
+
+// None of these headlines has a line about chance.
+fn expect_finding(tab: BrowserTab, headline: Str, marked: List<Text>) {
+  expect tab.texts(css("h2")) == [headline] and tab.texts(css(".missed h3")) == marked
+  expect tab.count(css(".caveat")) == 0
+}
+
+const missing_the_ground = List.filled(12, i16(90)) + List.filled(3, i16(50))
+
+test "a cue keeps the headline until its trial is finished" {
+  log = each(TrialLog(), at_last_scene(TrialLog(), :ground, eight(85), eight(71)))
+  tab = report_on(missing_the_ground, log)
+  expect tab.is_visible("Resume, 15 of 16 picked") == not log.trials.is_empty()
+  expect_finding(tab, "You leaned most on the ground", ["Without the ground"])
+}
+
+test "a finished trial that doesn't bear its cue out overrules the expedition, but not its cost" {
+  (log, verdict) = each(
+    (after_one(:ground, eight(85), eight(71)), "No sign that you lean on the ground"),
+    (
+      after_one(:ground, ground_with, ground_without),
+      "Too soon to tell whether you lean on the ground",
+    ),
+  )
+
+  // Starting to test it again changes nothing.
+  var stored = log
+  if each(false, true) { play_trial(edit stored, :ground, [100], [0]) }
+  tab = report_on(missing_the_ground, stored)
+  expect_finding(tab, "Your trials haven't confirmed that you lean on the ground", [])
+  expect on_card(tab, :ground)[1] == verdict
+  expect tab.texts(css(".lessons strong"))[3] == "Lost 40 points"
+}
+
+test "cues that tie leave the headline one at a time, as their trials finish" {
+  scores = List.filled(6, i16(100)) + List.filled(6, i16(70)) + List.filled(3, i16(40))
+  (count, headline, marked): (Int, Text, List<Text>) = each(
+    (
+      0,
+      "You leaned most on the highlights and the ground",
+      ["Without the highlights", "Without the ground"],
+    ),
+    (1, "You leaned most on the highlights", ["Without the highlights"]),
+    (2, "Your trials haven't confirmed that you lean on the highlights and the ground", []),
+    (3, "Your trials show that you lean on the sky", ["Without the sky"]),
+  )
+
+  var log = TrialLog()
+  if count >= 1 { play_trial(edit log, :ground, eight(85), eight(71)) }
+  if count >= 2 { play_trial(edit log, :highlights, eight(85), eight(71)) }
+  if count >= 3 { play_trial(edit log, :sky, eight(85), eight(70)) }
+  expect_finding(report_on(scores, log), headline, marked)
+}
+
+test "the cue that cost next most doesn't take an overruled one's place" {
+  scores = List.filled(6, i16(100)) + List.filled(6, i16(70)) + List.filled(3, i16(30))
+  tab = report_on(scores, after_one(:ground, eight(85), eight(71)))
+  expect_finding(tab, "Your trials haven't confirmed that you lean on the ground", [])
+}
+
+test "an expedition that's too soon to tell isn't overruled until an earlier one bears it out" {
+  tab = second_report_after(after_one(:ground, eight(85), eight(71)))
+  expect tab.texts(css("h2")) == ["Too soon to tell which cue you lean on"]
+  expect tab.texts(css(".caveat"))
+    == ["Losing the ground cost you most, but that could be chance. A trial will help to tell."]
+  tab.click("Include 1 earlier expedition")
+  expect_finding(tab, "Your trials haven't confirmed that you lean on the ground", [])
 }
 
 test "on a phone, the result and the report open at their headlines, and don't scroll sideways" {
