@@ -1,9 +1,13 @@
 // A scale of correction, with a bar out to a score and a pebble for each pick.
 import ../logbook { Pick }
+import ../ties { ties_in }
 import ./swatch { Swatch }
 
 pub view Gauge(correction: Int, picks: List<Pick>) {
-  <div class="gauge" aria-hidden="true">
+  live ties = ties_in(picks)
+  live tiers = @ties.map(tie => tie.tier + 1).max() else 0
+
+  <div class="gauge" aria-hidden="true" style.--tiers={@tiers}>
     <span
       class="bar"
       style.left="{position(min(correction, 0))}%"
@@ -11,6 +15,11 @@ pub view Gauge(correction: Int, picks: List<Pick>) {
     ></span>
     for mark in [0, 50, 100] {
       <span class="mark" class.guess={mark == 50} style.left="{position(mark)}%"></span>
+    }
+    for tie in @ties {
+      <span class="tie" style.left="{position(tie.score)}%" style.--tier={tie.tier}>
+        <b>{tie.label()}</b>
+      </span>
     }
     for i, pick in picks key i {
       <span class="pick" style.left="{position(pick.correction)}%">
