@@ -27,6 +27,7 @@ pub fn compose(
   heap_limit: Size = usual_heap_limit,
 ) -> Scene {
   claim if succeeds { result.draft.plate.shows_every_stone() }
+  claim if succeeds { result.light == result.draft.light }
 
   var rng = random.new(outcrop.seed)
   for _ in 0..heap_limit {

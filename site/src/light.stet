@@ -96,6 +96,28 @@ fn between(from: Thousandths, to: Thousandths, whiteness: Whiteness) -> Thousand
   (from * (fully_white - whiteness) + to * whiteness) / fully_white
 }
 
+// At this share of its strength, no channel of any light is brighter than white's.
+pub const least_strength = white_strength / 10
+
+// A percentage.
+pub type Strength = Int where least_strength <= it <= 100
+
+pub fn Light.dimmed(self, strength: Strength) -> Light {
+  claim if strength == 100 { result == self }
+  claim is_dimmed(@sun, result.sun, strength) and is_dimmed(@sky, result.sky, strength)
+
+  Light { sun: dim(@sun, strength), sky: dim(@sky, strength) }
+}
+
+// Every channel keeps the same share, to within a thousandth, so the color stays as it was.
+spec fn is_dimmed(start: Color, now: Color, strength: Strength) -> Bool {
+  every channel: Channel { (now.amount(channel) * 100 - start.amount(channel) * strength).abs() < 100 }
+}
+
+fn dim(color: Color, strength: Strength) -> Color {
+  Color(color.red * strength / 100, color.green * strength / 100, color.blue * strength / 100)
+}
+
 // How much of the sun and of the sky comes to the eye from one point, in ten-thousandths. It
 // depends on shapes alone, and has no color.
 pub data Exposure {
@@ -146,6 +168,12 @@ spec fn Light.reaching(self, paint: Color, exposure: Exposure, channel: Channel)
 pub proof fn neutral_paint_is_gray_in_white_light(paint: Color, exposure: Exposure) {
   require paint.is_neutral()
   claim if white.shade(paint, exposure) is some(pixel) { pixel.saturation() == 0 }
+}
+
+// So there's always a strength at which a point fits the screen, if it does in white light.
+pub proof fn dimmest_is_displayable(light: Light, paint: Color, exposure: Exposure) {
+  require white.shade(paint, exposure) is not none
+  claim light.dimmed(least_strength).shade(paint, exposure) is not none
 }
 
 // A point that the screen can display at both ends of the reveal can be displayed all through it.

@@ -1,7 +1,9 @@
 // The rules of the game. Anything can propose a Draft, but only one that keeps every rule becomes a
 // Scene, and only a Scene can be drawn.
 import ./color { Color, Pixel }
-import ./light { Light, Whiteness, fully_white, stays_displayable, white }
+import ./light {
+  Light, Whiteness, dimmest_is_displayable, fully_white, least_strength, stays_displayable, white,
+}
 import ./plate { Plate, Sample, Stone, pixel_at, shades_are_drawn, stone_count, surface_count }
 
 // Every wrong stone's paint is at least this saturated, so that none is gray to the eye.
@@ -22,7 +24,11 @@ pub data Draft { plate: Plate, paints: Paints, light: Light, answer: Stone, deco
 
 pub type Rejection = no_single_answer | undisplayable | no_decoy | hard_to_judge
 
-pub type Scene { pub readonly draft: Draft }
+// `light` is what it's shown in, which is the draft's own until another is tried.
+pub type Scene { pub readonly draft: Draft, pub readonly light: Light }
+  // In any light they're the same stones in the same paints, with the same answer and decoy.
+  claim every method { @draft == old @draft }
+  claim @draft.fits_screen(@light)
   claim every stone in 0..stone_count {
     @draft.paints[stone].is_neutral() == (stone == @draft.answer)
   }
@@ -57,7 +63,7 @@ pub fn Scene.approve(take draft: Draft) -> Scene {
       and draft.is_displayable()
       and draft.has_decoy()
       and (every stone: Stone { draft.can_judge(stone) }))
-  claim if succeeds { result.draft == draft }
+  claim if succeeds { result.draft == draft and result.light == draft.light }
 
   if not draft.has_single_answer() { fail Rejection.no_single_answer }
   if not draft.is_displayable() { fail Rejection.undisplayable }
@@ -66,7 +72,37 @@ pub fn Scene.approve(take draft: Draft) -> Scene {
     if not draft.can_judge(stone) { fail Rejection.hard_to_judge }
   }
 
-  Scene { draft }
+  Scene { light: draft.light, draft }
+}
+
+// The paints were chosen for the draft's own light, so another can be too bright for the screen.
+// It's then dimmed, since clipping would change the colors.
+pub fn Scene.relight(edit self, wanted: Light) {
+  claim if @draft.fits_screen(wanted) { @light == wanted }
+  claim @is_lit_by(wanted)
+
+  for strength in reverse least_strength + 1..=100 {
+    if @draft.fits_screen(wanted.dimmed(strength)) {
+      @light = wanted.dimmed(strength)
+      return
+    }
+  }
+
+  prove every sample in @draft.plate.samples {
+    @draft.shade(sample, wanted.dimmed(least_strength)) is not none
+  } by {
+    dimmest_is_displayable(wanted, @draft.paints[sample.surface], sample.exposure)
+  }
+
+  @light = wanted.dimmed(least_strength)
+}
+
+// Its light is `wanted`, dimmed no more than it has to be, and by a quarter at most.
+pub spec fn Scene.is_lit_by(self, wanted: Light) -> Bool {
+  any strength in 75..=100 {
+    @light == wanted.dimmed(strength)
+      and every brighter in strength + 1..=100 { not @draft.fits_screen(wanted.dimmed(brighter)) }
+  }
 }
 
 // The color of each sample, at one moment of the reveal.
@@ -74,7 +110,7 @@ pub fn Scene.colors(self, whiteness: Whiteness) -> List<Pixel> {
   // Every moment has the same samples in the same paints. Only the light depends on `whiteness`.
   claim result.size == @draft.plate.samples.size
   claim every i, sample in @draft.plate.samples {
-    @draft.light.whitened(whiteness).shade(@draft.paints[sample.surface], sample.exposure)
+    @light.whitened(whiteness).shade(@draft.paints[sample.surface], sample.exposure)
       == some(result[i])
   }
 
@@ -87,12 +123,12 @@ pub fn Scene.colors(self, whiteness: Whiteness) -> List<Pixel> {
   claim never panics
 
   prove every sample in @draft.plate.samples {
-    @draft.shade(sample, @draft.light.whitened(whiteness)) is not none
+    @draft.shade(sample, @light.whitened(whiteness)) is not none
   } by {
     reveal_is_displayable(self, sample, whiteness)
   }
 
-  light = @draft.light.whitened(whiteness)
+  light = @light.whitened(whiteness)
   @draft.plate.samples.map(
     sample => @draft.shade(sample, light) else panic("a color is out of range")
   )
@@ -117,23 +153,24 @@ pub spec fn Scene.is_shown_by(self, bytes: [u8], whiteness: Whiteness) -> Bool {
   }
 }
 
+// Whichever lights were tried, the slider's white end is the same picture, byte for byte.
+pub proof fn white_end_is_the_same(one: Scene, other: Scene) {
+  require one.draft == other.draft
+  claim one.picture(fully_white) == other.picture(fully_white)
+}
+
 // So `Scene.colors` never meets a color that it would have to clip, or panic at.
 pub proof fn reveal_is_displayable(scene: Scene, sample: Sample, whiteness: Whiteness) {
   require scene.draft.plate.samples.has(sample)
-  claim scene.draft.shade(sample, scene.draft.light.whitened(whiteness)) is not none
+  claim scene.draft.shade(sample, scene.light.whitened(whiteness)) is not none
 
-  stays_displayable(
-    scene.draft.light,
-    scene.draft.paints[sample.surface],
-    sample.exposure,
-    whiteness,
-  )
+  stays_displayable(scene.light, scene.draft.paints[sample.surface], sample.exposure, whiteness)
 }
 
 // The decoy's rule is about the colors that are drawn: a stone's screen color is their average.
 pub proof fn screen_color_is_drawn(scene: Scene, stone: Stone, whiteness: Whiteness) {
   spec plate = scene.draft.plate
-  spec light = scene.draft.light.whitened(whiteness)
+  spec light = scene.light.whitened(whiteness)
   spec own = plate.colors_of(stone, scene.colors(whiteness), plate.width * plate.height)
   claim scene.draft.screen_color(stone, light)
     == if own.is_empty() { none } else { some(Pixel.average(own)) }
@@ -162,6 +199,10 @@ fn Draft.has_single_answer(self) -> Bool {
   }
 
   @paints[@answer].is_neutral()
+}
+
+pub fn Draft.fits_screen(self, light: Light) -> Bool {
+  @plate.samples.all(sample => @shade(sample, light) is not none)
 }
 
 fn Draft.is_displayable(self) -> Bool {

@@ -113,3 +113,32 @@ test "in white light, a wrong stone has to be 5% saturated on the screen" {
   expect Scene.approve(washed_out_to(each(0, 4))) fails Rejection.hard_to_judge
   expect Scene.approve(washed_out_to(5)) succeeds
 }
+
+const blue_light = Light { sun: Color(250, 500, 1000), sky: Color(300, 300, 1000) }
+
+test "in another light, the decoy loses its gray and the same paints show new colors" {
+  var scene = Scene.approve(fair_draft())
+  scene.relight(blue_light)
+  expect scene.colors(0)[7] == Pixel.of_levels(500, 2000, 8000)
+  expect scene.colors(0)[3] == Pixel.of_levels(1000, 2000, 4000)
+  expect scene.colors(100)[3] == Pixel.of_levels(2000, 2500, 3500)
+  expect scene.picture(fully_white) == Scene.approve(fair_draft()).picture(fully_white)
+}
+
+test "a light that's too bright for one point is dimmed just enough, sun and sky alike" {
+  // Each of these fits the screen in white light, and the last only just.
+  (sun, light) = each(
+    (12_500, blue_light),
+    (12_501, Light { sun: Color(247, 495, 990), sky: Color(297, 297, 990) }),
+    (15_625, Light { sun: Color(200, 400, 800), sky: Color(240, 240, 800) }),
+    (16_666, Light { sun: Color(187, 375, 750), sky: Color(225, 225, 750) }),
+  )
+
+  approved =
+    Scene.approve(draft_with(7, Sample { surface: 7, exposure: Exposure { sun: u16(sun) } }))
+  var scene = copy approved
+  scene.relight(blue_light)
+  expect scene.light == light
+  scene.relight(scene.draft.light)
+  expect scene == approved
+}

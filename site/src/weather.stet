@@ -13,6 +13,8 @@ pub table Weather | title: Str    | description: Str                   | sun: Co
 
 pub Weather is Json
 
+pub fn Weather.usual_light(self) -> Light { Light { sun: @sun, sky: @sky } }
+
 // No two scenes have quite the same light, so the answer's screen color can't be memorized.
 pub fn Weather.light(self, edit rng: Rng) -> Light {
   // The sun and the sky are both strongly colored.
