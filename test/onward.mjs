@@ -12,7 +12,7 @@ async function scraps(base64) {
   pen.drawImage(image, 0, 0);
   const { data } = pen.getImageData(0, 0, image.width, image.height);
 
-  const box = document.querySelector(".panel button").getBoundingClientRect();
+  const box = document.querySelector(".onward button").getBoundingClientRect();
   const ring = 5;
   let count = 0;
   for (let y = Math.ceil(box.top); y < image.height; y++) {
@@ -40,7 +40,7 @@ function clearRows() {
 }
 
 function isButtonOnScreen() {
-  const box = document.querySelector(".panel button").getBoundingClientRect();
+  const box = document.querySelector(".onward button").getBoundingClientRect();
   return box.top >= 0 && box.bottom <= innerHeight;
 }
 

@@ -5,8 +5,8 @@ import ./darkroom
 import ./itinerary { itinerary }
 import ./logbook { Logbook }
 import ./playing {
-  book_with, colors_at, mixed_scores, open_with, pick_and_watch, picture, pin_of, play_on, seed,
-  spread, stone_spots,
+  book_with, colors_at, expect_canvas_to_show, mixed_scores, open_with, pick_and_watch, picture, pin_of, play_on, seed,
+  spread, stone_spots, swatch,
 }
 
 with test_tabs
@@ -36,17 +36,6 @@ test "the light turns white slowly, and then just the tagged stone is gray on th
   expect spread(tab.color_at(picture, F64(x) * scale, F64(y) * scale)) == 0
   expect tab.attribute(css(".answer"), "points") == gray_outline
   expect tab.is_visible("Next scene")
-}
-
-// Compares a grid of the canvas's pixels, out to its corners, with a picture's RGBA bytes.
-fn expect_canvas_to_show(tab: BrowserTab, bytes: [u8]) {
-  for y in [0, 250, 340, 430, 520, 799] {
-    for x in [0, 400, 500, 600, 700, 800, 1199] {
-      shown = tab.color_at(picture, F64(x), F64(y))
-      at = (y * 1200 + x) * 4
-      expect [shown.r, shown.g, shown.b] == bytes[at..at + 3].map(byte => Int(byte))
-    }
-  }
 }
 
 test "the canvas has the darkroom's own bytes, before the reveal, after it and in between" {
@@ -105,19 +94,6 @@ test "the third station says which cues have gone" {
   tab = open_with(book_with([0, 0, 0, 0, 0, 0]))
   expect tab.texts(css("[aria-current]")) == ["Dust flats"]
   expect tab.texts(css(".cues li")) == ["No equipment", "No highlights", "Sky", "Ground"]
-}
-
-// The channels of a swatch, whose style reads "background-color: rgb(R, G, B);".
-fn swatch(tab: BrowserTab, row: Int, column: Int) -> List<Int> {
-  style =
-    tab.attribute(css(".comparison li:nth-child({row}) > :nth-child({column})"), "style") else ""
-  style
-    .replace("(", " ")
-    .replace(")", " ")
-    .replace(",", " ")
-    .words()
-    .list()
-    .filter_map(word => word.to_int())
 }
 
 test "a near miss is scored, and set beside the decoy and the answer" {

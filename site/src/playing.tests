@@ -146,3 +146,27 @@ pub fn logged_stone(tab: BrowserTab) -> Stone? {
   book = json.decode<Logbook>(tab.stored(:local, "logbook") else "")
   book.picks.get(book.scene)?.stone
 }
+
+// Compares a grid of the canvas's pixels, out to its corners, with a picture's RGBA bytes.
+pub fn expect_canvas_to_show(tab: BrowserTab, bytes: [u8]) {
+  for y in [0, 250, 340, 430, 520, 799] {
+    for x in [0, 400, 500, 600, 700, 800, 1199] {
+      shown = tab.color_at(picture, F64(x), F64(y))
+      at = (y * 1200 + x) * 4
+      expect [shown.r, shown.g, shown.b] == bytes[at..at + 3].map(byte => Int(byte))
+    }
+  }
+}
+
+// The channels of a swatch, whose style reads "background-color: rgb(R, G, B);".
+pub fn swatch(tab: BrowserTab, row: Int, column: Int) -> List<Int> {
+  style =
+    tab.attribute(css(".comparison li:nth-child({row}) > :nth-child({column})"), "style") else ""
+  style
+    .replace("(", " ")
+    .replace(")", " ")
+    .replace(",", " ")
+    .words()
+    .list()
+    .filter_map(word => word.to_int())
+}

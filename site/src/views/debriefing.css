@@ -6,12 +6,25 @@ strong { color: var(--ink); font: 2rem / 1 var(--font-heading); }
 li { display: flex; gap: 0.6rem; align-items: center; margin: 0; line-height: 1.3; }
 b { color: var(--ink); font-weight: 500; }
 
-/* When the slider gets the focus, it's scrolled clear of the bar that holds Next scene. */
-input { width: 100%; margin: 0; scroll-margin-bottom: 6rem; }
+/* The skies keep to one row, and in a narrow panel their names take two lines. */
+.skies { display: grid; grid-template-columns: repeat(4, 1fr); width: 100%; container-type: inline-size; }
+button { height: auto; min-width: 0; min-height: 2rem; padding: 0.2rem; font-size: 0.8rem; line-height: 1.15; white-space: normal; }
+button[aria-pressed="true"] { box-shadow: inset 0 0 0 1px var(--ink); }
 
-/* On an upright phone the slider goes right under the picture that it changes. */
+@container (width < 19rem) {
+  button { word-spacing: 100vw; }
+}
+
+input { width: 100%; margin: 0; }
+
+/* When a sky or the slider gets the focus, it's scrolled clear of the bar that holds Next scene. */
+button, input { scroll-margin-bottom: 6rem; }
+
+/* On an upright phone the skies and the slider go right under the picture that they change, and the
+   focus brings that back into view along with them. */
 @media (max-width: 52rem) and (orientation: portrait), (max-width: 35rem) {
   .dimmer { order: -1; padding-top: 0; border-top: none; }
+  button, input { scroll-margin-top: calc(100vw / 1.5 + 5rem); }
 }
 
 /* The panel is narrow on a phone that's on its side, and smaller swatches keep each row short. */

@@ -1,11 +1,21 @@
 // What the player is told after the reveal.
+import ../color { Pixel }
 import ../light { Whiteness, fully_white }
 import ../plate { Stone }
 import ../survey { Survey }
+import ../weather { Weather }
 import ./gauge { Gauge, Legend }
 import ./swatch { Swatch }
 
-pub view Debriefing(survey: Survey, picked: Stone, edit whiteness: Whiteness) {
+// `seen` has each stone's screen color at the slider's colored end.
+pub view Debriefing(
+  survey: Survey,
+  picked: Stone,
+  seen: List<Pixel>,
+  sky: Weather,
+  edit whiteness: Whiteness,
+  on.choose: Weather,
+) {
   (pick, verdict) = (survey.pick(picked), survey.verdict(picked))
 
   <h2>{verdict.title}</h2>
@@ -17,9 +27,14 @@ pub view Debriefing(survey: Survey, picked: Stone, edit whiteness: Whiteness) {
   </div>
   <div class="part">
     <p class="note">"The color on your screen, and then in white light"</p>
-    <Comparison survey={survey} picked={picked}/>
+    <Comparison survey={survey} picked={picked} seen={seen}/>
   </div>
   <div class="part dimmer">
+    <div class="segmented skies" role="group" aria-label="Sky">
+      for weather in Weather.all {
+        <button aria-pressed={weather == sky} on.click={on.choose(weather)}>{weather.title}</button>
+      }
+    </div>
     <input
       type="range"
       aria-label="White light"
@@ -33,18 +48,18 @@ pub view Debriefing(survey: Survey, picked: Stone, edit whiteness: Whiteness) {
 }
 
 // Away from the scene, a stone's screen color can be seen for what it is.
-view Comparison(survey: Survey, picked: Stone) {
+view Comparison(survey: Survey, picked: Stone, seen: List<Pixel>) {
   <ul class="comparison">
     for stone in survey.notable(picked) {
       specimen = survey.specimens[stone]
       <li>
-        <Swatch color={specimen.seen}/>
+        <Swatch color={seen[stone]}/>
         <span aria-hidden="true">"→"</span>
         <Swatch color={specimen.revealed}/>
         <div>
           <b>{survey.name_of(stone, picked)}</b>
           <p class="note">
-            "Saturation {specimen.seen.saturation()}% → {specimen.revealed.saturation()}%"
+            "Saturation {seen[stone].saturation()}% → {specimen.revealed.saturation()}%"
           </p>
         </div>
       </li>

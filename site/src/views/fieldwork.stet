@@ -1,6 +1,7 @@
 // One scene, from the first look to the end of its reveal.
 import browser
 import worker
+import ../color { Pixel }
 import ../compose { Outcrop, usual_heap_limit }
 import ../darkroom
 import ../expedition
@@ -9,6 +10,7 @@ import ../logbook { Pick }
 import ../pace { Pace }
 import ../search { Search }
 import ../survey { Survey }
+import ../weather { Weather }
 import ./briefing { Briefing }
 import ./debriefing { Debriefing }
 import ./stones { Markers, Targets }
@@ -38,9 +40,14 @@ pub view Fieldwork(
   var retries = 0
   var whiteness: Whiteness = 0
   var is_revealed = false
+  var sky: Weather = outcrop.weather
+
+  // Each stone's screen color under the sky that was last drawn.
+  var seen = List<Pixel>()
 
   live is_sky_known = outcrop.station.has(:sky) or pick is not none
   live sky_name = if @is_sky_known { outcrop.weather.title } else { "Unknown sky" }
+  live light_description = Outcrop { ..outcrop, weather: @sky }.light_description()
 
   // Draws the scene again whenever the light has changed. A slow device skips the steps between.
   // It returns only if there's no scene to draw.
@@ -51,12 +58,19 @@ pub view Fieldwork(
     (wanted, heap_limit) = (outcrop, Search.heap_limit() + @retries * usual_heap_limit)
     var room = await worker.keep(() => darkroom.open(wanted, heap_limit)) else return :not_loaded
     found = await room.run(it => it?.survey()) else return :not_found
+    var lit_by = outcrop.weather, colors = found.specimens.map(it => it.seen)
     loop {
-      drawn = @whiteness
+      (chosen, drawn) = (@sky, @whiteness)
+      if chosen != lit_by {
+        colors = await room.run((edit it) => it?.try_sky(chosen)) else return :not_found
+        lit_by = chosen
+      }
+
       bytes = await room.run(it => it?.picture(drawn)) else return :not_found
       pen.put_image_data(ImageData(Uint8ClampedArray(bytes), darkroom.width), 0, 0)
+      @seen = colors
       if @survey is none { @survey = found }
-      await until @whiteness != drawn
+      await until @whiteness != drawn or @sky != chosen
     }
   }
 
@@ -64,6 +78,13 @@ pub view Fieldwork(
   fn try_again() {
     @trouble = none
     @retries += 1
+  }
+
+  fn choose_sky(weather: Weather) {
+    claim never uses Storage
+
+    @sky = weather
+    @whiteness = 0
   }
 
   task turn_light_white {
@@ -84,6 +105,7 @@ pub view Fieldwork(
   task keep_light_colored {
     run while pick is none
 
+    @sky = outcrop.weather
     @whiteness = 0
     @is_revealed = false
   }
@@ -95,7 +117,7 @@ pub view Fieldwork(
         width={darkroom.width}
         height={darkroom.height}
         role="img"
-        aria-label="A heap of stones under {outcrop.light_description()}"
+        aria-label="A heap of stones under {@light_description}"
         on.mount={@trouble = await keep_drawing(element)}
       ></canvas>
       if @survey is some(survey) {
@@ -122,7 +144,14 @@ pub view Fieldwork(
         }
         <p class="eyebrow">"Scene {scene + 1} of {scene_count} · {@sky_name}"</p>
         if @is_revealed and @survey is some(survey) and pick is some(made) {
-          <Debriefing survey={survey} picked={made.stone} whiteness={edit @whiteness}/>
+          <Debriefing
+            survey={survey}
+            picked={made.stone}
+            seen={@seen}
+            sky={@sky}
+            whiteness={edit @whiteness}
+            on.choose={choose_sky(value)}
+          />
           <div class="onward">
             // In a short window, `autofocus` would scroll the answer out of sight.
             <button
