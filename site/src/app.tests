@@ -5,8 +5,8 @@ import ./darkroom
 import ./itinerary { itinerary }
 import ./logbook { Logbook }
 import ./playing {
-  book_with, colors_at, expect_canvas_to_show, mixed_scores, open_with, pick_and_watch, picture, pin_of, play_on, seed,
-  spread, stone_spots, swatch,
+  book_with, colors_at, expect_canvas_to_show, mixed_scores, open_with, pick_and_watch, picture,
+  pin_of, play_on, seed, spread, stone_spots, swatch,
 }
 
 with test_tabs

@@ -111,7 +111,9 @@ pub fn Light.dimmed(self, strength: Strength) -> Light {
 
 // Every channel keeps the same share, to within a thousandth, so the color stays as it was.
 spec fn is_dimmed(start: Color, now: Color, strength: Strength) -> Bool {
-  every channel: Channel { (now.amount(channel) * 100 - start.amount(channel) * strength).abs() < 100 }
+  every channel: Channel {
+    (now.amount(channel) * 100 - start.amount(channel) * strength).abs() < 100
+  }
 }
 
 fn dim(color: Color, strength: Strength) -> Color {

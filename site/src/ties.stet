@@ -16,10 +16,15 @@ pub fn ties_in(picks: [Pick]) -> List<Tie> {
     every i in 0..j { not result[i].runs_into(result[j]) }
   }
 
-  counts = tally(picks)
+  scores = Set.of(picks.map(pick => pick.correction).sorted())
   var ties = List<Tie>()
-  for score in counts.keys().sorted() {
-    count = counts.get(score) else panic("a score has no count")
+  for score in scores {
+    invariant every done: i16 {
+      ties.count(tie => tie.score == done)
+        == if not _rest.has(done) and count_of(done, picks) > 1 { 1 } else { 0 }
+    }
+
+    count = picks.count(pick => pick.correction == score)
     if count < 2 { continue }
     var tier = 0
     while ties.any(other => other.runs_into(Tie { score, count, tier })) { tier += 1 }
@@ -30,12 +35,6 @@ pub fn ties_in(picks: [Pick]) -> List<Tie> {
 }
 
 spec fn count_of(score: i16, picks: [Pick]) -> Int { picks.count(pick => pick.correction == score) }
-
-fn tally(picks: [Pick]) -> Map<i16, Int> {
-  var counts = Map<i16, Int>()
-  for pick in picks { counts.get_or_insert(pick.correction, 0) += 1 }
-  counts
-}
 
 pub fn Tie.label(self) -> Text { "×{@count}" }
 

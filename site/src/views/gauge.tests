@@ -1,5 +1,4 @@
 // How the rows of a report or a result show picks that have the same score.
-import json
 import test_tabs { BoundingBox, BrowserTab, css }
 import ../playing {
   book_with, eight, ground_with, ground_without, mixed_scores, open_with, open_with_text,
