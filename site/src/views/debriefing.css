@@ -9,7 +9,11 @@ b { color: var(--ink); font-weight: 500; }
 /* The skies keep to one row, and in a narrow panel their names take two lines. */
 .skies { display: grid; grid-template-columns: repeat(4, 1fr); width: 100%; container-type: inline-size; }
 button { height: auto; min-width: 0; min-height: 2rem; padding: 0.2rem; font-size: 0.8rem; line-height: 1.15; white-space: normal; }
-button[aria-pressed="true"] { box-shadow: inset 0 0 0 1px var(--ink); }
+
+/* The chosen one is filled, so that it can't be taken for the one with the focus. */
+@media (forced-colors: none) {
+  button[aria-pressed="true"] { background: var(--text); color: var(--night); }
+}
 
 @container (width < 19rem) {
   button { word-spacing: 100vw; }
@@ -30,4 +34,5 @@ button, input { scroll-margin-bottom: 6rem; }
 /* The panel is narrow on a phone that's on its side, and smaller swatches keep each row short. */
 @media (width > 35rem) and (max-height: 30rem) {
   .comparison { --swatch-size: 2rem; }
+  li { gap: 0.4rem; }
 }
