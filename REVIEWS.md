@@ -48,3 +48,45 @@ Nothing went wrong with the spec's rules or a score, and no pick was lost. The t
 - **A short outage is reported twice.** After "Try again" has loaded a scene, the one after it also says
   "The scene couldn't be loaded", though the network is back.
 - Another sky was dimmed 88 times in 720, or 1 in 8. README.md says about 1 in 12.
+
+## 2027-01-09, a second look, at b3a48bf
+
+The code hasn't changed since the review above, so its findings stand, and aren't repeated here.
+
+**Tried,** in the built site in Chromium:
+- 400 random reports, with earlier expeditions, ties, and finished and paused trials. Every headline,
+  mark, station's average, cost and trial's margin matched a separate model of the rules.
+- Three whole trials in a row, after 30 quick pauses and resumes. Workers and memory didn't pile up.
+- Wasm that's cut short, mistyped, replaced by a login page or turned off; a subfolder; plain HTTP; a
+  frozen tab; storage that fills and is then freed; and a crash of the browser's graphics process.
+- A held Enter, taps outside a dialog, and double clicks on a dialog's button over a stone. None made a
+  stray pick or erased anything.
+- Windows as small as at 400% zoom, larger text, an Arabic locale, reduced motion, and printing.
+
+A throwaway test also compared all twelve stones' scores and colors in 120 full-size scenes.
+
+### Bug
+
+1. **After the browser's graphics restart, this scene and the next are black, and a blind pick counts.**
+   - Input: open scene 5 of seed 2027, wait a few seconds, and restart the graphics process with the
+     DevTools command `Browser.crashGpuProcess`. That stands in for a driver's reset, or a phone taking
+     back graphics memory. Click where Stone 4 was, and after the reveal press "Next scene".
+   - Right: the heap comes back once the browser has restored the canvas, or the page says that it can't
+     show it. The spec has the player view the heap and then pick, and a pick can't be taken back.
+   - Seen: the canvas is restored, but is still black a minute later, beside "Which stone is truly
+     gray?". There's no message and no "Try again". The click is saved as the scene's one pick, and only
+     then does the picture return. Scene 6 opens black too. A reload brings the picture back. It's the
+     same with an accelerated canvas and a software one. It wasn't tried on a real phone.
+
+### For the owner to decide
+
+- **A more colored stone can score nearer gray than a paler one.** As README.md says, a score counts only
+  the way along the line from the decoy to gray, and 6 of the 12 stones are tinted off that line. In
+  scene 1 of seed 2027, Stone 8 is 23% saturated in white light and scores 81%, while Stone 4 is 17% and
+  scores 68%. In 49 of 120 scenes, the palest wrong stone misses by at least 15 points more than a more
+  saturated one. The report calls that "farther from true gray", and nothing on the page explains it.
+- **"Unknown sky" can be worked out in scenes 12 and 15.** Every station has the same three skies, and
+  each reveal names one. So a player who notices knows the third, at the two stations that hide it.
+- **With larger text, a phone scrolls sideways.** At 390 by 800 with the browser's text at 24 px, the
+  row of stations runs 36 px off the screen, and a trial's "Back to report" is cut off. At 360 by 740, a
+  trial already overflows at 20 px.
