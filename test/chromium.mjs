@@ -10,6 +10,22 @@ import { setTimeout as sleep } from "node:timers/promises";
 
 const types = { ".html": "text/html", ".js": "text/javascript", ".wasm": "application/wasm" };
 
+export function scored(correction) {
+  return { stone: 0, correction, is_gray: correction === 100, color: { red: 90, green: 120, blue: 150 } };
+}
+
+// A logbook of seed 2027 that has reached a scene, counting from 0.
+export function bookAt(scene) {
+  return { seed: 2027, scene, picks: Array(scene).fill(scored(0)), earlier: [] };
+}
+
+// Run in the page, this gives a hash of all the picture's pixels.
+export async function fingerprint() {
+  const canvas = document.querySelector(".fieldwork:not([hidden]) canvas");
+  const { data } = canvas.getContext("2d").getImageData(0, 0, canvas.width, canvas.height);
+  return btoa(String.fromCharCode(...new Uint8Array(await crypto.subtle.digest("SHA-256", data))));
+}
+
 // Calls `steps` with the tab. The server withholds any file whose path matches `tab.missing`.
 export async function withTab(steps) {
   const tab = {};
@@ -67,15 +83,46 @@ export async function withTab(steps) {
       for (const type of ["keyDown", "keyUp"]) await tab.send("Input.dispatchKeyEvent", { type, key, windowsVirtualKeyCode });
     };
 
-    // Opens a scene of seed 2027, counting from 0, and waits until a stone can be picked.
-    tab.goToScene = async (scene) => {
-      const pick = { stone: 0, correction: 0, is_gray: false, color: { red: 90, green: 120, blue: 150 } };
-      const book = { seed: 2027, scene, picks: Array(scene).fill(pick), earlier: [] };
+    tab.click = async ({ x, y }) => {
+      for (const type of ["mousePressed", "mouseReleased"]) {
+        await tab.send("Input.dispatchMouseEvent", { type, x, y, button: "left", clickCount: 1 });
+      }
+    };
+
+    // Waits for the button with this label, and presses it.
+    tab.pressButton = (label) =>
+      tab.waitFor(`() => {
+        const buttons = [...document.querySelectorAll("button, [role=button]")];
+        const button = buttons.find((it) => (it.ariaLabel ?? it.textContent) === ${JSON.stringify(label)});
+        return button?.dispatchEvent(new MouseEvent("click", { bubbles: true }));
+      }`);
+
+    tab.slideTo = (whiteness) =>
+      tab.run((value) => {
+        const slider = document.querySelector(".dimmer input");
+        slider.value = value;
+        slider.dispatchEvent(new Event("input", { bubbles: true }));
+      }, whiteness);
+
+    // Opens the page with just these values saved.
+    tab.openWith = async (saved) => {
       await tab.visit();
       await tab.waitFor(() => document.querySelector("main") !== null);
-      await tab.run((text) => localStorage.setItem("logbook", text), JSON.stringify(book));
+      await tab.run((values) => {
+        localStorage.clear();
+        for (const [key, value] of Object.entries(values)) localStorage.setItem(key, JSON.stringify(value));
+      }, saved);
       await tab.visit();
-      await tab.waitFor(() => document.activeElement.ariaLabel === "Pick a stone");
+      await tab.waitFor(() => document.querySelector("main") !== null);
+    };
+
+    tab.waitForStones = () => tab.waitFor(() => document.activeElement.ariaLabel === "Pick a stone");
+    tab.waitForReveal = () => tab.waitFor(() => document.activeElement.textContent === "Next scene");
+
+    // Opens a scene, and waits until a stone can be picked.
+    tab.goToScene = async (scene) => {
+      await tab.openWith({ logbook: bookAt(scene) });
+      await tab.waitForStones();
     };
 
     await steps(tab);

@@ -2,15 +2,9 @@
 // Compares every pixel of the canvas under each sky, with the real worker. A page test can only sample
 // a few, and its worker answers at once.
 import assert from "node:assert/strict";
-import { withTab } from "./chromium.mjs";
+import { fingerprint, withTab } from "./chromium.mjs";
 
 const skies = ["Red dust", "Blue dusk", "Green haze", "Violet dawn"];
-
-async function fingerprint() {
-  const canvas = document.querySelector(".fieldwork:not([hidden]) canvas");
-  const { data } = canvas.getContext("2d").getImageData(0, 0, canvas.width, canvas.height);
-  return btoa(String.fromCharCode(...new Uint8Array(await crypto.subtle.digest("SHA-256", data))));
-}
 
 // Presses them one after another, without waiting for their pictures.
 async function press(...names) {
@@ -18,12 +12,6 @@ async function press(...names) {
     [...document.querySelectorAll(".skies button")].find((button) => button.textContent === name).click();
     await new Promise((resolve) => setTimeout(resolve, 5));
   }
-}
-
-function slideToWhite() {
-  const slider = document.querySelector(".dimmer input");
-  slider.value = slider.max;
-  slider.dispatchEvent(new Event("input", { bubbles: true }));
 }
 
 await withTab(async (tab) => {
@@ -44,7 +32,7 @@ await withTab(async (tab) => {
     // The reveal's last picture can come a moment after its buttons, so white is taken afresh.
     await tab.run(press, own);
     await until("===", first);
-    await tab.run(slideToWhite);
+    await tab.slideTo(200);
     await until("!==", first);
     const white = await tab.run(fingerprint);
 
@@ -53,7 +41,7 @@ await withTab(async (tab) => {
       await tab.run(press, sky);
       await until("!==", white);
       pictures.set(sky, await tab.run(fingerprint));
-      await tab.run(slideToWhite);
+      await tab.slideTo(200);
       await until("===", white);
     }
 
