@@ -1,4 +1,4 @@
-// How a scene fits on a phone.
+// How a scene fits on a phone, and what it does without its picture.
 import test_tabs { BrowserTab, css, wait }
 import ../playing { book_with, mixed_scores, open_with, open_with_text, pick_and_watch, picture }
 
@@ -86,4 +86,18 @@ test "a trial's scene opens with the whole picture and the question, from the fo
 
   expect not tab.overflows_horizontally(css("html"))
   expect_every_wide_window_to_fit(tab)
+}
+
+test "a reveal waits for as long as its picture is gone" {
+  set_time_limit(120s)
+  tab = open_with(book_with(List.filled(14, i16(0))))
+  tab.click("Stone 4")
+  wait(each(0s, 2s))
+  tab.fire_event(picture, "contextlost")
+  reached = tab.value(css("progress"))
+  wait(10s)
+  expect tab.is_visible("Turning the light white…") and tab.value(css("progress")) == reached
+  tab.fire_event(picture, "contextrestored")
+  wait(6s)
+  expect tab.is_visible("See your field report") and tab.count(css(".answer")) == 1
 }
