@@ -38,12 +38,16 @@ export async function withTab(steps) {
   await once(server.listen(0, "127.0.0.1"), "listening");
 
   const profile = await mkdtemp(join(tmpdir(), "gray-"));
+
+  // With its usual limit on crashes, Chromium quits after its graphics have restarted a few times.
   const chromium = spawn(
     process.env.CHROME_PATH ?? "chromium",
-    ["--headless", "--no-sandbox", "--remote-debugging-pipe", `--user-data-dir=${profile}`],
+    ["--headless", "--no-sandbox", "--disable-gpu-process-crash-limit", "--remote-debugging-pipe", `--user-data-dir=${profile}`],
     { stdio: ["ignore", "ignore", "ignore", "pipe", "pipe"] },
   );
   const send = connect(chromium);
+  const quitEarly = () => assert.fail("Chromium quit before the script had finished");
+  chromium.on("exit", quitEarly);
 
   try {
     const { targetId } = await send("Target.createTarget", { url: "about:blank" });
@@ -127,6 +131,7 @@ export async function withTab(steps) {
 
     await steps(tab);
   } finally {
+    chromium.off("exit", quitEarly);
     send("Browser.close");
     await once(chromium, "exit");
     server.close();

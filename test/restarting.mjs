@@ -26,8 +26,9 @@ export function waitForPicture(tab, print) {
   return tab.waitFor(`async () => (await (${fingerprint})()) === "${print}" && !document.querySelector(".fieldwork:not([hidden]) .notice")`);
 }
 
+// This leaves out Stet's own note of when it first saw the build.
 export function saved(tab) {
-  return tab.run(() => JSON.stringify(Object.entries(localStorage).sort()));
+  return tab.run(() => JSON.stringify(Object.entries(localStorage).filter(([key]) => !key.startsWith("stet:newest build")).sort()));
 }
 
 export function middleOf(tab, label) {

@@ -20,6 +20,9 @@ table Trouble | message: Str {
   not_found   | "No fair heap of stones has turned up here yet."
 }
 
+// When the browser's graphics restart, a canvas is lost for a while, and then comes back blank.
+type CanvasState = blank | drawn | lost
+
 // Waits for the next frame, and gives its time in milliseconds.
 fn next_frame() -> Int { (await Window.next_frame()).to_int_clamped() }
 
@@ -36,6 +39,7 @@ pub view Fieldwork(
 ) {
   // This is none until the first picture has been drawn.
   var survey: Survey? = none
+  var canvas_state = CanvasState.blank
   var trouble: Trouble? = none
   var retries = 0
   var whiteness: Whiteness = 0
@@ -49,10 +53,12 @@ pub view Fieldwork(
   live sky_name = if @is_sky_known { outcrop.weather.title } else { "Unknown sky" }
   live light_description = Outcrop { ..outcrop, weather: @sky }.light_description()
 
-  // Draws the scene again whenever the light has changed. A slow device skips the steps between.
-  // It returns only if there's no scene to draw.
+  // Draws the scene again whenever the light has changed, or the canvas is blank. A slow device
+  // skips the steps between. It returns only if there's no scene to draw.
   fn keep_drawing(canvas: HTMLCanvasElement) -> Trouble {
     pen = canvas.get_context("2d") else return :not_loaded
+    canvas.on_contextlost(_ => @canvas_state = :lost)
+    canvas.on_contextrestored(_ => @canvas_state = :blank)
 
     // An outcrop's heaps always come in one order, so a retry has to go farther down the list.
     (wanted, heap_limit) = (outcrop, Search.heap_limit() + @retries * usual_heap_limit)
@@ -68,15 +74,17 @@ pub view Fieldwork(
 
       bytes = await room.run(it => it?.picture(drawn)) else return :not_found
       pen.put_image_data(ImageData(Uint8ClampedArray(bytes), darkroom.width), 0, 0)
+      if @canvas_state == :blank { @canvas_state = :drawn }
       @seen = colors
       if @survey is none { @survey = found }
-      await until @whiteness != drawn or @sky != chosen
+      await until @whiteness != drawn or @sky != chosen or @canvas_state == :blank
     }
   }
 
   // This replaces the canvas, which starts its drawing again.
   fn try_again() {
     @trouble = none
+    @canvas_state = :blank
     @retries += 1
   }
 
@@ -93,7 +101,7 @@ pub view Fieldwork(
     var last_frame = await next_frame(), pace = Pace()
     while @whiteness < fully_white {
       now = await next_frame()
-      pace.advance(now - last_frame)
+      if @canvas_state == :drawn { pace.advance(now - last_frame) }
       last_frame = now
       @whiteness = pace.whiteness()
     }
@@ -121,7 +129,11 @@ pub view Fieldwork(
         on.mount={@trouble = await keep_drawing(element)}
       ></canvas>
       if @survey is some(survey) {
-        if pick is some(made) {
+        if @canvas_state != :drawn {
+          <p class="notice" role="alert">
+            "The picture can't be shown just now. If it doesn't come back by itself, reload the page."
+          </p>
+        } else if pick is some(made) {
           <Markers survey={survey} picked={made.stone} is_revealed={@is_revealed}/>
         } else if is_current {
           <Targets survey={survey} on.pick={on.pick(survey.pick(value))}/>
