@@ -74,3 +74,64 @@ test "counts at neighboring scores, and at the scale's ends, can all be read in 
   expect counts_in(tab, 2) == [("×104", 0), ("×2", 1), ("×2", 20), ("×2", 34)]
   expect_counts_to_be_clear(tab)
 }
+
+// The score that the middle of a box stands over, in a row of the screen.
+fn score_under(box: BoundingBox, scale: BoundingBox) -> F64 {
+  (box.x + box.width / 2.0 - scale.x) / scale.width * 200.0 - 50.0
+}
+
+// Counts a row as a player would, and gives the score that each pick is drawn at, from the lowest.
+// A pebble that another one overlaps can't be counted, nor can a count with no pebble of its own.
+fn count_row(tab: BrowserTab, row: Int) -> List<Int> {
+  scale = tab.bounding_box(css(".station:nth-child({row}) .gauge"))
+  pebbles = tab.bounding_boxes(css(".station:nth-child({row}) .swatch"))
+  has_counts = tab.count(css(".station:nth-child({row}) b")) > 0
+  counts = if has_counts { counts_in(tab, row) } else { [] }
+  var drawn = List<Int>()
+  for i, pebble in pebbles {
+    expect pebble.width >= 10.0 and pebbles[..i].all(it => are_apart(it, pebble))
+    score = score_under(pebble, scale).round().to_int_clamped()
+    label = counts.first_where(it => it.1 == score)?.0 else "×1"
+    drawn.grow_by(label.replace("×", "").to_int() else panic("not a count"), score)
+  }
+
+  expect counts.all(it => drawn.has(it.1) and counts.count(other => other.1 == it.1) == 1)
+  drawn.sorted()
+}
+
+test "close scores can be counted in a result's rows, and its figures are still exact" {
+  var log = TrialLog()
+  play_trial(
+    edit log,
+    :ground,
+    [100, 100, 100, 58, 59, 60, 60, 61],
+    [0, 37, 38, 39, 40, 41, 42, 43],
+  )
+  tab = open_with_trials(log)
+  (width, height) = each((320, 568), (390, 800), (1280, 800))
+  tab.resize(width, height)
+  expect count_row(tab, 1) == [60, 60, 60, 60, 60, 100, 100, 100]
+  expect count_row(tab, 2) == [0, 40, 40, 40, 40, 40, 40, 40]
+  expect tab.texts(css(".station strong")) == ["75%", "35%"]
+  expect tab.texts(css("h2, .figures"))
+    == ["You lean on the ground", "Lost 40 points, give or take 18"]
+  expect_counts_to_be_clear(tab)
+}
+
+test "each of a report's rows has three picks to count, and nine with two earlier expeditions" {
+  scores: List<i16> = [100, 100, 64, 59, 60, 61, 60, 20, 43, 80, 0, 43, 0, -40, 19]
+  var book = book_with(scores)
+  for _ in 0..2 {
+    book.set_out_again(book.seed)
+    play_on(edit book, scores)
+  }
+
+  tab = open_with(book)
+  tab.resize(390, 800)
+  for picks in [3, 9] {
+    for row in 1..=5 { expect count_row(tab, row).size == picks }
+    expect tab.texts(css(".station strong"))[1] == "60%"
+    expect_counts_to_be_clear(tab)
+    tab.click("Include 2 earlier expeditions")
+  }
+}
