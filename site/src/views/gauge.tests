@@ -1,5 +1,7 @@
 // How the rows of a report or a result show picks that have the same score.
-import test_tabs { BoundingBox, BrowserTab, css }
+import json
+import random { Rng }
+import test_tabs { BoundingBox, BrowserTab, css, wait }
 import ../playing {
   book_with, eight, ground_with, ground_without, mixed_scores, open_with, open_with_text,
   open_with_trials, play_on, play_trial,
@@ -133,5 +135,37 @@ test "each of a report's rows has three picks to count, and nine with two earlie
     expect tab.texts(css(".station strong"))[1] == "60%"
     expect_counts_to_be_clear(tab)
     tab.click("Include 2 earlier expeditions")
+  }
+}
+
+// Scores from one stretch of the scale, which may be anything from a single point to all of it.
+fn crowd(size: Int, edit rng: Rng) -> List<i16> {
+  reach = [0, 4, 12, 30, 190][rng.below(5)]
+  low = rng.between(-45, 145 - reach)
+  List.filled_by(size, _ => i16(rng.between(low, low + reach)))
+}
+
+test "however its scores crowd, a row shows every pick, within 5 points of its score" {
+  set_time_limit(120s)
+  width = each(320, 390, 833, 1280)
+  tab = open_with_trials(TrialLog())
+  tab.resize(width, 800)
+  var rng = random.new(width)
+  for trial_count in [1, 1, 1, 1, 2, 2, 3, 6] {
+    rows = List.filled_by(2, _ => crowd(8 * trial_count, edit rng))
+    var log = TrialLog()
+    for at in 0..8 * trial_count by 8 {
+      play_trial(edit log, :sky, rows[0][at..at + 8], rows[1][at..at + 8])
+    }
+
+    tab.store(:local, "trials", json.encode(log))
+    wait(1s)
+    for i, scores in rows {
+      drawn = count_row(tab, i + 1)
+      expect drawn.size == scores.size
+      for at, score in scores.sorted() { expect (drawn[at] - score).abs() <= 5 }
+    }
+
+    expect_counts_to_be_clear(tab)
   }
 }
