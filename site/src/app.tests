@@ -1,6 +1,7 @@
 // In the first scene of these tests, stone 1 is the decoy and stone 6 is gray.
 import test_tabs { BrowserTab, css, open_tab, wait }
 import ./compose { compose }
+import ./counting { count_row }
 import ./darkroom
 import ./itinerary { itinerary }
 import ./logbook { Logbook }
@@ -104,6 +105,7 @@ test "a near miss is scored, and set beside the decoy and the answer" {
   expect tab.texts(css("h2")) == ["Not far enough"]
   expect tab.texts(css(".score strong")) == ["68%"]
   expect tab.attribute(css(".bar"), "style") == "left: 25%; right: 41%;"
+  expect tab.attribute(css(".pick"), "style") == "left: 59%;"
 
   // On the canvas, the stone does have about a third of the decoy's blue.
   blues = colors_at(tab, [spots[3], spots[0]]).map(it => (F64(it.b) / F64(it.r)).ln())
@@ -142,7 +144,7 @@ test "the report gives each station's average, and what each cue's loss cost" {
   expect tab.texts(css(".lessons strong"))
     == ["Lost 22 points", "Lost 25 points", "No change", "Lost 48 points"]
   expect tab.attribute(css(".station:nth-child(5) .bar"), "style") == "left: 21.5%; right: 75%;"
-  expect tab.attribute(css(".station:nth-child(1) .pick:last-child"), "style") == "left: 57%;"
+  expect count_row(tab, 1) == [60, 100, 100]
   last_pebble = css(".trail li:last-child .swatch:last-child")
   expect tab.attribute(last_pebble, "style") == "background-color: rgb(14, 120, 150);"
   expect tab.count(css("[role=switch]")) == 0
@@ -228,9 +230,10 @@ test "an earlier expedition can be pooled with this one" {
   book.set_out_again(book.seed)
   play_on(edit book, mixed_scores)
   tab = open_with(book)
-  expect tab.count(css(".pick")) == 15
+  expect every row in 1..=5 { count_row(tab, row).size == 3 }
   tab.click("Include 1 earlier expedition")
-  expect tab.has_text(css(".summary"), "found 18 of 30") and tab.count(css(".pick")) == 30
+  expect tab.has_text(css(".summary"), "found 18 of 30")
+  expect every row in 1..=5 { count_row(tab, row).size == 6 }
   expect tab.texts(css(".station strong")) == ["94%", "97%", "71%", "71%", "47%"]
 }
 

@@ -1,6 +1,7 @@
 // What the player is told after the reveal.
 import ../color { Pixel }
 import ../light { Whiteness, fully_white }
+import ../pebbles { Pebble }
 import ../plate { Stone }
 import ../survey { Survey }
 import ../weather { Weather }
@@ -22,7 +23,10 @@ pub view Debriefing(
   <p>{verdict.meaning}</p>
   <div class="part">
     <p class="score" id="score">"Your eyes corrected " <strong>"{pick.correction}%"</strong></p>
-    <Gauge correction={pick.correction} picks={[pick]}/>
+    <Gauge
+      correction={pick.correction}
+      pebbles={[Pebble { score: pick.correction, color: pick.color }]}
+    />
     <Legend/>
   </div>
   <div class="part">

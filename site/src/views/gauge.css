@@ -2,7 +2,7 @@
   position: relative;
   height: 1.75rem;
   background: linear-gradient(var(--line) 0 0) center / 100% 2px no-repeat;
-  --swatch-size: 1.15rem;
+  --swatch-size: min(1.15rem, var(--pebble-room, 1.15rem));
   --tier-height: 0.9rem;
 
   /* The room below keeps a gauge with one tier of counts level with its row's title. */
@@ -13,7 +13,7 @@ span { position: absolute; }
 .bar { top: calc(50% - 3px); height: 6px; background: var(--ink); }
 .mark { height: 100%; border-left: 1px solid var(--faint); }
 .guess { border-left-style: dotted; }
-.pick { top: 50%; display: flex; border: 2px solid var(--night); border-radius: var(--pebble); translate: -50% -50%; }
+.pick { top: 50%; display: flex; outline: 2px solid var(--night); border-radius: var(--pebble); translate: -50% -50%; }
 
 /* A count stands on a stem, which passes behind any counts below it. */
 .tie { bottom: 50%; width: 1px; height: calc(50% + var(--tier) * var(--tier-height)); margin-left: -0.5px; background: var(--faint); }

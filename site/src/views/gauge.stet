@@ -1,11 +1,10 @@
-// A scale of correction, with a bar out to a score and a pebble for each pick.
-import ../logbook { Pick }
-import ../ties { ties_in }
+// A scale of correction, with a bar out to a score and pebbles for the picks.
+import ../pebbles { Pebble }
 import ./swatch { Swatch }
 
-pub view Gauge(correction: Int, picks: List<Pick>) {
-  live ties = ties_in(picks)
-  live tiers = @ties.map(tie => tie.tier + 1).max() else 0
+pub view Gauge(correction: Int, pebbles: List<Pebble>) {
+  live shared = pebbles.filter(pebble => pebble.has_label())
+  live tiers = @shared.map(pebble => pebble.tier + 1).max() else 0
 
   <div class="gauge" aria-hidden="true" style.--tiers={@tiers}>
     <span
@@ -16,14 +15,14 @@ pub view Gauge(correction: Int, picks: List<Pick>) {
     for mark in [0, 50, 100] {
       <span class="mark" class.guess={mark == 50} style.left="{position(mark)}%"></span>
     }
-    for tie in @ties {
-      <span class="tie" style.left="{position(tie.score)}%" style.--tier={tie.tier}>
-        <b>{tie.label()}</b>
+    for pebble in @shared {
+      <span class="tie" style.left="{position(pebble.score)}%" style.--tier={pebble.tier}>
+        <b>{pebble.label()}</b>
       </span>
     }
-    for i, pick in picks key i {
-      <span class="pick" style.left="{position(pick.correction)}%">
-        <Swatch color={pick.color}/>
+    for pebble in pebbles {
+      <span class="pick" style.left="{position(pebble.score)}%">
+        <Swatch color={pebble.color}/>
       </span>
     }
   </div>

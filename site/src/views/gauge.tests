@@ -1,7 +1,8 @@
-// How the rows of a report or a result show picks that have the same score.
+// How the rows of a report or a result show picks that have the same score, or close ones.
 import json
 import random { Rng }
-import test_tabs { BoundingBox, BrowserTab, css, wait }
+import test_tabs { BrowserTab, css, wait }
+import ../counting { are_apart, count_row, counts_in }
 import ../playing {
   book_with, eight, ground_with, ground_without, mixed_scores, open_with, open_with_text,
   open_with_trials, play_on, play_trial,
@@ -9,25 +10,6 @@ import ../playing {
 import ../trial_log { TrialLog }
 
 with test_tabs
-
-// Each count in a row, with the score that it stands over on the screen.
-fn counts_in(tab: BrowserTab, row: Int) -> List<(Text, Int)> {
-  scale = tab.bounding_box(css(".station:nth-child({row}) .gauge"))
-  labels = css(".station:nth-child({row}) .tie b")
-  var counts = List<(Text, Int)>()
-  for i, box in tab.bounding_boxes(labels) {
-    share = (box.x + box.width / 2.0 - scale.x) / scale.width
-    counts.push((tab.texts(labels)[i], (share * 200.0 - 50.0).round().to_int_clamped()))
-  }
-
-  counts
-}
-
-fn are_apart(a: BoundingBox, b: BoundingBox) -> Bool {
-  across = min(a.x + a.width, b.x + b.width) - max(a.x, b.x)
-  down = min(a.y + a.height, b.y + b.height) - max(a.y, b.y)
-  across < 0.1 or down < 0.1
-}
 
 fn expect_counts_to_be_clear(tab: BrowserTab) {
   labels = tab.bounding_boxes(css(".tie b"))
@@ -46,7 +28,7 @@ test "a result's rows say how many picks lie at each score that's shared" {
   tab.resize(each(1280, 390), 800)
   expect counts_in(tab, 1) == [("×3", 60), ("×4", 100)]
   expect tab.count(css(".station:nth-child(1) .pick[style='left: 95%;']")) == 1
-  expect counts_in(tab, 2) == [("×3", 40), ("×3", 80)]
+  expect counts_in(tab, 2) == [("×3", 40), ("×2", 60), ("×3", 80)]
   expect tab.texts(css(".station strong"))[0] == "90%"
   expect_counts_to_be_clear(tab)
 }
@@ -58,12 +40,13 @@ test "a report's rows count their own ties, with earlier expeditions when those 
   tab = open_with(book)
   expect counts_in(tab, 1) == [("×2", 100)] and tab.count(css(".tie")) == 1
   tab.click("Include 1 earlier expedition")
-  expect counts_in(tab, 1) == [("×2", 64), ("×4", 100)]
-  expect counts_in(tab, 5) == [("×2", -40), ("×2", 0), ("×2", 19)]
+  expect counts_in(tab, 1) == [("×2", 60), ("×4", 100)]
+  expect counts_in(tab, 5) == [("×2", -40), ("×2", 0), ("×2", 20)]
   expect_counts_to_be_clear(tab)
 }
 
 test "counts at neighboring scores, and at the scale's ends, can all be read in any window" {
+  set_time_limit(120s)
   var log = TrialLog()
   for _ in 0..13 {
     play_trial(edit log, :sky, [-45, 59, 60, 61, 79, 100, 100, 145], eight(0))
@@ -72,33 +55,12 @@ test "counts at neighboring scores, and at the scale's ends, can all be read in 
   play_trial(edit log, :sky, [18, 18, 32, 32, 46, 46, 47, 47], [1, 1, 20, 20, 34, 34, 99, 100])
   tab = open_with_trials(log)
   tab.resize(each(320, 390, 640, 833, 1280), 800)
-  expect counts_in(tab, 1).size == 11
-  expect counts_in(tab, 2) == [("×104", 0), ("×2", 1), ("×2", 20), ("×2", 34)]
+  expect counts_in(tab, 1) == [
+    ("×13", -40), ("×2", 20), ("×2", 30), ("×4", 50), ("×39", 60), ("×13", 80), ("×26", 100),
+    ("×13", 150),
+  ]
+  expect counts_in(tab, 2) == [("×106", 0), ("×2", 20), ("×2", 30), ("×2", 100)]
   expect_counts_to_be_clear(tab)
-}
-
-// The score that the middle of a box stands over, in a row of the screen.
-fn score_under(box: BoundingBox, scale: BoundingBox) -> F64 {
-  (box.x + box.width / 2.0 - scale.x) / scale.width * 200.0 - 50.0
-}
-
-// Counts a row as a player would, and gives the score that each pick is drawn at, from the lowest.
-// A pebble that another one overlaps can't be counted, nor can a count with no pebble of its own.
-fn count_row(tab: BrowserTab, row: Int) -> List<Int> {
-  scale = tab.bounding_box(css(".station:nth-child({row}) .gauge"))
-  pebbles = tab.bounding_boxes(css(".station:nth-child({row}) .swatch"))
-  has_counts = tab.count(css(".station:nth-child({row}) b")) > 0
-  counts = if has_counts { counts_in(tab, row) } else { [] }
-  var drawn = List<Int>()
-  for i, pebble in pebbles {
-    expect pebble.width >= 10.0 and pebbles[..i].all(it => are_apart(it, pebble))
-    score = score_under(pebble, scale).round().to_int_clamped()
-    label = counts.first_where(it => it.1 == score)?.0 else "×1"
-    drawn.grow_by(label.replace("×", "").to_int() else panic("not a count"), score)
-  }
-
-  expect counts.all(it => drawn.has(it.1) and counts.count(other => other.1 == it.1) == 1)
-  drawn.sorted()
 }
 
 test "close scores can be counted in a result's rows, and its figures are still exact" {

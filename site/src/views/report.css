@@ -8,8 +8,10 @@ small, footer p { color: var(--faint); }
 
 .stations { display: grid; gap: 0.6rem; }
 .station { display: grid; grid-template: "name scale score" / 14rem 1fr 4rem; gap: 0 1rem; align-items: center; }
-.scale { grid-area: scale; }
 .station strong { grid-area: score; text-align: right; }
+
+/* Pebbles can be ten points apart, which is a twentieth of the scale, and have a gap between them. */
+.scale { grid-area: scale; container-type: inline-size; --pebble-room: calc(5cqw - 2px); }
 
 .lessons { display: grid; grid-template-columns: repeat(auto-fit, minmax(13rem, 1fr)); gap: 0.75rem; margin: 0; padding: 0; }
 li { display: flex; flex-direction: column; gap: 0.4rem; margin: 0; padding: 0.9rem; border: 1px solid var(--line); border-radius: 0.5rem; }

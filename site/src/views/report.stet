@@ -5,6 +5,7 @@ import ../findings { average, describe, drop_without, picks_at }
 import ../itinerary { scene_count }
 import ../logbook { Logbook, Pick }
 import ../outcome { Outcome, outcome_of }
+import ../pebbles { pebbles_for }
 import ../station { Cue, Station }
 import ../trials
 import ./gauge { Gauge, Legend }
@@ -44,10 +45,11 @@ pub view Report(book: Logbook, edit is_pooled: Bool) {
     </ul>
     <footer>
       <p>
-        "Each pebble is a stone that you picked, in white light. You lose points when your picks lie "
-        "farther from true gray, on either side. Scattered picks need a bigger loss to count. Three "
-        "scenes to a station is a small sample, and you learn as you go. More expeditions give a "
-        "steadier reading, and a trial tests one cue properly, in 16 scenes."
+        "Each pebble is a stone that you picked, in white light. Close picks share one, with a count. "
+        "You lose points when your picks lie farther from true gray, on either side. Scattered picks "
+        "need a bigger loss to count. Three scenes to a station is a small sample, and you learn as "
+        "you go. More expeditions give a steadier reading, and a trial tests one cue properly, in 16 "
+        "scenes."
       </p>
       <button class="primary" on.click={expedition.set_out_again()}>"Set out again"</button>
     </footer>
@@ -120,7 +122,7 @@ view Score(title: Str, detail: Str, picks: List<Pick>) {
       <h3>{title}</h3>
       <small>{detail}</small>
     </div>
-    <div class="scale"><Gauge correction={average(picks)} picks={picks}/></div>
+    <div class="scale"><Gauge correction={average(picks)} pebbles={pebbles_for(picks)}/></div>
     <strong>"{average(picks)}%"</strong>
   </div>
 }

@@ -1,6 +1,7 @@
 // What the page says of finished trials.
 import json
 import test_tabs { BrowserTab, css, wait }
+import ../counting { count_row }
 import ../playing {
   book_with, clear_with, clear_without, eight, ground_with, ground_without, mixed_scores,
   open_with_text, open_with_trials, pick_and_watch, play_on, play_trial, saved_trials,
@@ -40,7 +41,8 @@ test "a result has a row with the cue and a row without it, and survives a reloa
   expect tab.texts(css(".summary")) == ["This counts 1 finished trial, with 8 picks on each side."]
   expect tab.texts(css(".station h3")) == ["With the highlights", "Without the highlights"]
   expect tab.texts(css(".station small")) == ["On foot", "Dust flats"]
-  expect tab.texts(css(".station strong")) == ["90%", "60%"] and tab.count(css(".pick")) == 16
+  expect tab.texts(css(".station strong")) == ["90%", "60%"]
+  expect count_row(tab, 1).size == 8 and count_row(tab, 2).size == 8
   expect tab.texts(css("main button")) == ["Test it again", "Back to report"]
   tab.click("Back to report")
   expect tab.is_visible("Field report")
@@ -53,7 +55,7 @@ test "a second trial is counted with the first" {
   expect_result(tab, "You lean on the ground", "Lost 20 points, give or take 14")
   expect tab.texts(css(".summary"))
     == ["This counts 2 finished trials, with 16 picks on each side."]
-  expect tab.count(css(".pick")) == 32
+  expect count_row(tab, 1).size == 16 and count_row(tab, 2).size == 16
 }
 
 test "the keyboard alone finishes a trial, tests again with new heaps, and goes back" {
