@@ -4,7 +4,12 @@
 import assert from "node:assert/strict";
 import { bookAt, scored, withTab } from "./chromium.mjs";
 
-const phones = [[320, 568], [360, 740], [390, 800]];
+// Some phones, and the narrowest window of each layout, both short and tall. The layouts change at
+// widths that grow with the text.
+function windows(textSize) {
+  const widths = [35, 45, 52, 64].map((rems) => rems * textSize + 1);
+  return [[320, 568], [360, 740], [390, 800], [640, 360], [844, 390], ...widths.flatMap((width) => [[width, 400], [width, 780]])];
+}
 
 // Lists whatever scrolls sideways, or sticks out of the screen or of the box that holds it.
 function misfits() {
@@ -50,9 +55,9 @@ await withTab(async (tab) => {
   const failures = [];
 
   async function expectFit(screen, rows) {
-    for (const size of [20, 24]) {
+    for (const size of [16, 20, 24]) {
       await tab.send("Page.setFontSizes", { fontSizes: { standard: size } });
-      for (const [width, height] of phones) {
+      for (const [width, height] of windows(size)) {
         await tab.resize(width, height);
         const where = `${screen}, at ${width} by ${height} with text at ${size} px`;
         assert.equal(await tab.run(() => getComputedStyle(document.documentElement).fontSize), `${size}px`);
@@ -69,8 +74,28 @@ await withTab(async (tab) => {
   await tab.waitForReveal();
   await expectFit("scene 5 after the reveal");
 
+  // This scene has the longest words for its cues and its button.
+  await tab.goToScene(14);
+  await expectFit("scene 15");
+  await tab.pressButton("Stone 1");
+  await tab.waitFor(() => document.querySelector(".onward") !== null);
+  await expectFit("scene 15 after the reveal");
+
+  tab.missing = /\.wasm$/;
+  await tab.visit();
+  await tab.waitFor(() => document.querySelector(".notice button") !== null);
+  await expectFit("a scene that won't load");
+  tab.missing = undefined;
+
   await tab.openWith({ logbook: bookAt(15) });
   await expectFit("the report", [3, 3, 3, 3, 3]);
+  for (const [opener, closer] of [["How it works", "Back to the field"], ["Start over", "Cancel"]]) {
+    await tab.pressButton(opener);
+    await tab.waitFor(() => document.querySelector("dialog[open]") !== null);
+    await expectFit(opener);
+    await tab.pressButton(closer);
+  }
+
   await tab.pressButton("Test the ground");
   await tab.waitForStones();
   await expectFit("a trial's scene");
@@ -79,6 +104,18 @@ await withTab(async (tab) => {
   const close = finished(trial, [100, 100, 100, 58, 59, 60, 60, 61], [0, 37, 38, 39, 40, 41, 42, 43]);
   await tab.openWith({ logbook: bookAt(15), trials: { trials: [close], open: 0 } });
   await expectFit("a result", [8, 8]);
+
+  // These counts are long, at neighboring scores and at the scale's ends.
+  const crowded = finished({ ...trial, cue: "highlights" }, [-45, -30, 50, 60, 70, 80, 140, 145], Array(8).fill(145));
+  const earlier = Array(13 * 15).fill(scored(-45));
+  await tab.openWith({ logbook: { ...bookAt(15), earlier }, trials: { trials: Array(13).fill(crowded), open: 0 } });
+  await expectFit("a crowded result", [104, 104]);
+  await tab.pressButton("Test it again");
+  await tab.waitForStones();
+  await expectFit("a trial with a long name");
+  await tab.pressButton("Back to report");
+  await tab.run(() => document.querySelector("[role=switch]").click());
+  await expectFit("a crowded report", [42, 42, 42, 42, 42]);
 
   assert.equal(failures.length, 0, failures.join("\n"));
 });
