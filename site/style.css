@@ -37,6 +37,12 @@ p { margin: 0; }
   .page { padding-inline: 1rem; }
 }
 
+/* With larger text on a phone, the title takes two lines, so that the tools can stay beside it. */
+@media (width < 20rem) {
+  .masthead { column-gap: 0; }
+  h1 { flex: 1; font-size: 1.05rem; line-height: 1.1; }
+}
+
 /* A phone that's on its side has no height to spare, so the masthead keeps to one low row. */
 @media (width > 35rem) and (max-height: 30rem) {
   .page { padding: 0 1rem 0.75rem; }

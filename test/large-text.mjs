@@ -7,7 +7,7 @@ import { bookAt, scored, withTab } from "./chromium.mjs";
 // Some phones, and the narrowest window of each layout, both short and tall. The layouts change at
 // widths that grow with the text.
 function windows(textSize) {
-  const widths = [35, 45, 52, 64].map((rems) => rems * textSize + 1);
+  const widths = [20, 35, 45, 52, 64].map((rems) => rems * textSize + 1);
   return [[320, 568], [360, 740], [390, 800], [640, 360], [844, 390], ...widths.flatMap((width) => [[width, 400], [width, 780]])];
 }
 
@@ -24,11 +24,11 @@ function misfits() {
       found.push(`${name} scrolls or is cut off`);
     }
 
-    const holder = element.closest("button, li, .panel, dialog")?.getBoundingClientRect() ?? screen;
+    const holders = ["button", "li", ".panel", "dialog"].flatMap((it) => element.closest(it)?.getBoundingClientRect() ?? []);
     for (const text of [...element.childNodes].filter((node) => node instanceof Text)) {
       const range = new Range();
       range.selectNode(text);
-      if ([screen, holder].some((frame) => sticksOut(range.getBoundingClientRect(), frame))) found.push(`${name} spills`);
+      if ([screen, ...holders].some((frame) => sticksOut(range.getBoundingClientRect(), frame))) found.push(`${name} spills`);
     }
   }
 
@@ -116,6 +116,8 @@ await withTab(async (tab) => {
   await tab.pressButton("Back to report");
   await tab.run(() => document.querySelector("[role=switch]").click());
   await expectFit("a crowded report", [42, 42, 42, 42, 42]);
+  await tab.pressButton("See the result");
+  await expectFit("a result with a trial to resume", [104, 104]);
 
   assert.equal(failures.length, 0, failures.join("\n"));
 });

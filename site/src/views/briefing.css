@@ -22,3 +22,8 @@ li {
 @media (35rem < width < 45rem) {
   li { gap: 0.25rem; padding-inline: 0.35rem; }
 }
+
+/* With larger text on a phone, they don't fit at all. */
+@media (width < 20rem) {
+  .cues { grid-template-columns: 1fr; }
+}

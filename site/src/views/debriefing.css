@@ -31,6 +31,12 @@ button, input { scroll-margin-bottom: 6rem; }
   button, input { scroll-margin-top: calc(100vw / 1.5 + 5rem); }
 }
 
+/* With larger text on a phone, the swatches leave room for the words. */
+@media (width < 20rem) {
+  .comparison { --swatch-size: 1.6rem; }
+  li { gap: 0.4rem; }
+}
+
 /* The panel is narrow on a phone that's on its side, and smaller swatches keep each row short. */
 @media (width > 35rem) and (max-height: 30rem) {
   .comparison { --swatch-size: 2rem; }

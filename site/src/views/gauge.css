@@ -33,3 +33,8 @@ b {
 
 .legend { position: relative; height: 2.4em; color: var(--faint); font-size: 0.72rem; line-height: 1.2; }
 .legend span { text-align: center; white-space: nowrap; translate: -50%; }
+
+/* With larger text on a phone, its words would run into each other. */
+@media (width < 20rem) {
+  .legend { font-size: min(0.72rem, 4.4vw); }
+}

@@ -13,7 +13,7 @@ small, footer p { color: var(--faint); }
 /* Pebbles can be ten points apart, which is a twentieth of the scale, and have a gap between them. */
 .scale { grid-area: scale; container-type: inline-size; --pebble-room: calc(5cqw - 2px); }
 
-.lessons { display: grid; grid-template-columns: repeat(auto-fit, minmax(13rem, 1fr)); gap: 0.75rem; margin: 0; padding: 0; }
+.lessons { display: grid; grid-template-columns: repeat(auto-fit, minmax(min(13rem, 100%), 1fr)); gap: 0.75rem; margin: 0; padding: 0; }
 li { display: flex; flex-direction: column; gap: 0.4rem; margin: 0; padding: 0.9rem; border: 1px solid var(--line); border-radius: 0.5rem; }
 li h3 { color: var(--text); font: inherit; }
 li p { color: var(--faint); font-size: 0.82rem; }
@@ -27,4 +27,9 @@ footer p { flex: 1 20rem; }
 
 @media (max-width: 52rem) {
   .station { grid-template: "name score" "scale scale" / 1fr 4rem; }
+}
+
+/* With larger text on a phone, a button's label may take two lines. */
+@media (width < 20rem) {
+  .report :global(button) { height: auto; min-height: 2.25rem; padding-block: 0.3rem; white-space: normal; }
 }

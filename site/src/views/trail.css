@@ -16,9 +16,16 @@ li[aria-current], .progress { color: var(--ink); }
 }
 
 @media (max-width: 52rem) {
-  .trail { order: 1; flex-basis: 100%; justify-content: space-between; gap: 0; }
+  .trail { order: 1; flex-basis: 100%; flex-wrap: wrap; justify-content: space-between; gap: 0.4rem 0; }
+}
+
+/* A phone is this narrow only with larger text. The stations keep to one row, in two lines each. */
+@media (width < 20rem) {
+  li { width: min-content; --swatch-size: 3.5vw; }
+  li .pebbles { gap: 1vw; }
+  li .name { text-align: center; white-space: normal; word-spacing: 100vw; }
 }
 
 @media (width > 35rem) and (max-height: 30rem) {
-  .trail { order: 0; flex-basis: auto; gap: 0.6rem; }
+  .trail { order: 0; flex-basis: auto; flex-wrap: nowrap; gap: 0.6rem; }
 }
