@@ -210,3 +210,24 @@ test "on a phone, the keyboard brings each of them into view with the picture, f
     expect_in_view_with_the_picture(tab, [control], width, height)
   }
 }
+
+const unseen = "A heap of stones under a sun and a sky that you can't see"
+
+test "in the canyon and on the cloth, a screen reader is told of the sky once there's a pick" {
+  set_time_limit(120s)
+  tab = open_scene(10)
+  expect tab.name_of(picture) == unseen
+  pick_and_watch(tab, 4)
+  expect tab.name_of(picture) == "A heap of stones under an amber sun in a crimson sky"
+  choose(tab, "Blue dusk")
+  expect tab.name_of(picture) == "A heap of stones under an ice-blue sun in an indigo sky"
+  tab.click("Next scene")
+  wait(1s)
+  expect tab.name_of(picture) == unseen
+
+  tab.store(:local, "logbook", json.encode(book_with(List.filled(12, i16(0)))))
+  wait(1s)
+  pick_and_watch(tab, 4)
+  choose(tab, "Green haze")
+  expect tab.name_of(picture) == "A heap of stones under a lime sun in a jade sky"
+}
