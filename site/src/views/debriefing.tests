@@ -231,3 +231,32 @@ test "in the canyon and on the cloth, a screen reader is told of the sky once th
   choose(tab, "Green haze")
   expect tab.name_of(picture) == "A heap of stones under a lime sun in a jade sky"
 }
+
+test "at every station, the picture is described by just the sky that the page names or marks" {
+  set_time_limit(120s)
+  var log = TrialLog()
+  play_trial(edit log, :ground, [90, 90], [60, 60])
+  tab = if each(some(1), some(4), some(7), some(11), some(14), none) is some(number) {
+    open_scene(number)
+  } else {
+    open_with_trials(log)
+  }
+
+  expect_named_sky_to_be_described(tab)
+  tab.click("Stone 4")
+  expect_named_sky_to_be_described(tab)
+  wait(6s)
+  for sky in Weather.all {
+    choose(tab, sky.title)
+    expect tab.name_of(picture) == "A heap of stones under {sky.description}"
+  }
+}
+
+fn expect_named_sky_to_be_described(tab: BrowserTab) {
+  expect tab.name_of(picture)
+    == if Weather.all.first_where(it => tab.has_text(css(".eyebrow"), it.title)) is some(sky) {
+      "A heap of stones under {sky.description}"
+    } else {
+      unseen
+    }
+}
