@@ -1,11 +1,12 @@
 // What's saved, and what the player sees when the browser's storage goes wrong. In the first scene,
 // stone 6 is gray.
 import json
-import test_tabs { css, open_tab, role, wait }
+import test_tabs { BrowserTab, css, open_tab, role, wait }
 import ./playing {
   book_with, colors_at, stone_spots, open_with, open_with_text, pick_and_watch, play_on, picture,
-  seed,
+  seed, logged_stone, mixed_scores, play_trial,
 }
+import ./trial_log { TrialLog }
 
 with test_tabs
 
@@ -129,4 +130,77 @@ test "damage while the page is open loses nothing, and no new expedition is anno
   expect not tab.is_visible(notice)
   tab.click("Stone 1")
   expect json.decode<Logbook>(tab.stored(:local, "logbook") else "").picks.size == 15
+}
+
+fn erase_my_picks(tab: BrowserTab) {
+  tab.click("Start over")
+  tab.click("Erase my picks")
+  wait(1s)
+}
+
+fn cut_short(text: Str) -> Text { text[..text.size - 30] }
+
+fn is_anywhere(tab: BrowserTab, text: Str) -> Bool {
+  tab.stored_keys(:local).any(key => tab.stored(:local, key) == text)
+}
+
+fn begun_trial() -> Text {
+  var log = TrialLog()
+  play_trial(edit log, :sky, [77], [77])
+  json.encode(log)
+}
+
+test "after Start over, the next player isn't told of the last one's damaged trials" {
+  set_time_limit(120s)
+  damaged = cut_short(begun_trial())
+  tab = open_with_text(json.encode(book_with(mixed_scores)), trials: damaged)
+  expect tab.texts(role(:alert)) == ["Your saved trials couldn't be read."]
+  erase_my_picks(tab)
+  tab.reload()
+
+  var next = json.decode<Logbook>(tab.stored(:local, "logbook") else "")
+  play_on(edit next, mixed_scores)
+  tab.store(:local, "logbook", json.encode(next))
+  wait(1s)
+  expect tab.is_visible("Field report") and tab.texts(role(:alert)).is_empty()
+  expect tab.texts(css(".lessons button")).all(label => label.starts_with("Test the"))
+  expect not is_anywhere(tab, damaged)
+}
+
+test "the copy of a damaged save outlasts a Start over that's canceled, but not one that's confirmed" {
+  set_time_limit(120s)
+  (progress, log) = (json.encode(book_with(mixed_scores)), begun_trial())
+  (key, damaged, tab, step) = if each(true, false) {
+    ("logbook.unread", cut_short(progress), open_with_text(cut_short(progress)), "Stone 1")
+  } else {
+    (
+      "trials.unread",
+      cut_short(log),
+      open_with_text(progress, trials: cut_short(log)),
+      "Test the sky",
+    )
+  }
+
+  tab.click(step)
+  tab.click("Start over")
+  tab.click("Cancel")
+  expect tab.stored(:local, key) == damaged
+  erase_my_picks(tab)
+  expect not is_anywhere(tab, damaged)
+  tab.reload()
+  wait(1s)
+  tab.click("Stone 1")
+  expect logged_stone(tab) == 0 and not is_anywhere(tab, damaged)
+}
+
+test "a damaged logbook is erased by a Start over that comes before any pick" {
+  set_time_limit(120s)
+  damaged = cut_short(json.encode(book_with(mixed_scores)))
+  tab = open_with_text(damaged)
+  erase_my_picks(tab)
+  expect not is_anywhere(tab, damaged) and not tab.is_visible(notice)
+  tab.reload()
+  wait(1s)
+  tab.click("Stone 1")
+  expect logged_stone(tab) == 0 and not is_anywhere(tab, damaged)
 }
