@@ -6,6 +6,7 @@ import ./playing {
   book_with, colors_at, stone_spots, open_with, open_with_text, pick_and_watch, play_on, picture,
   seed, logged_stone, mixed_scores, play_trial,
 }
+import ./search { Search }
 import ./trial_log { TrialLog }
 
 with test_tabs
@@ -203,4 +204,62 @@ test "a damaged logbook is erased by a Start over that comes before any pick" {
   wait(1s)
   tab.click("Stone 1")
   expect logged_stone(tab) == 0 and not is_anywhere(tab, damaged)
+}
+
+// It finds no scenes, which makes a page quick to open.
+data NoSearch {}
+
+NoSearch is Search {
+  fn heap_limit(self) -> Size { 0 }
+}
+
+// What may have become of a save. A `newer` one has a field that this page doesn't know.
+type Condition = missing | sound | damaged | newer
+
+table in_condition(text: Str, condition: Condition) -> Text? {
+  _ | :missing => none
+  _ | :sound   => some("{text}")
+  _ | :damaged => some(cut_short(text))
+  _ | :newer   => some(`{"player":"Ann",` + text[1..])
+}
+
+fn expect_nothing_left(tab: BrowserTab) {
+  for key in tab.stored_keys(:local) {
+    text = tab.stored(:local, key) else ""
+    match key {
+      "logbook" => {
+        fresh = json.decode<Logbook>(text).seed
+        expect fresh != seed and text == json.encode(Logbook(fresh))
+      }
+      "trials" => expect text == json.encode(TrialLog())
+      else => expect key == "trials of another site"
+    }
+  }
+
+  expect tab.stored(:local, "trials of another site") == "kept"
+  expect tab.stored_keys(:session).is_empty()
+  expect tab.count(css(".trail .swatch")) == 0 and not tab.is_visible(notice)
+}
+
+test "whatever is saved, and however it got there, Start over leaves nothing of it in any tab"
+    with test_tabs, Search = NoSearch {} {
+  set_time_limit(120s)
+  (progress, log) = (json.encode(book_with(mixed_scores)), begun_trial())
+  tab = open_with_text(progress, trials: log)
+  other = open_tab("/")
+  tab.store(:local, "trials of another site", "kept")
+
+  arrival = each("before the page", "while it's open", "unheard", "with storage full")
+  for (key, text) in [("logbook", progress), ("trials", log)] {
+    tab.store(:local, key, in_condition(text, each(Condition.all)), is_heard: arrival != "unheard")
+    for kind in ["unread", "replaced"] { tab.store(:local, "{key}.{kind}", cut_short(text)) }
+  }
+
+  if arrival == "before the page" { tab.reload() }
+  tab.set_storage_full(arrival == "with storage full")
+  erase_my_picks(tab)
+  expect_nothing_left(tab)
+  expect_nothing_left(other)
+  tab.reload()
+  expect_nothing_left(tab)
 }
