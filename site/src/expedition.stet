@@ -3,6 +3,7 @@ import storage
 import ./chance { new_seed }
 import ./itinerary { itinerary }
 import ./logbook { Logbook, Pick }
+import ./saves { erase_save }
 import ./trials
 
 var first_seed = new_seed()
@@ -28,5 +29,6 @@ pub fn set_out_again() {
 
 pub fn start_over() {
   trials.erase()
+  erase_save("logbook")
   @saved.set(Logbook(new_seed()))
 }

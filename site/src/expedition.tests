@@ -157,7 +157,7 @@ test "after Start over, the next player isn't told of the last one's damaged tri
   tab = open_with_text(json.encode(book_with(mixed_scores)), trials: damaged)
   expect tab.texts(role(:alert)) == ["Your saved trials couldn't be read."]
   erase_my_picks(tab)
-  tab.reload()
+  if each(true, false) { tab.reload() }
 
   var next = json.decode<Logbook>(tab.stored(:local, "logbook") else "")
   play_on(edit next, mixed_scores)
@@ -262,4 +262,21 @@ test "whatever is saved, and however it got there, Start over leaves nothing of 
   expect_nothing_left(other)
   tab.reload()
   expect_nothing_left(tab)
+}
+
+test "Start over also erases a trial that couldn't be saved" {
+  set_time_limit(120s)
+  tab = open_with(book_with(mixed_scores))
+  tab.set_storage_full(true)
+  tab.click("Test the sky")
+  tab.click("Back to report")
+  expect tab.is_visible("Resume, 0 of 16 picked")
+  erase_my_picks(tab)
+  tab.set_storage_full(false)
+
+  // A page with an unsaved logbook ignores any other, so this gets the new one saved.
+  tab.click("Stone 1")
+  tab.store(:local, "logbook", json.encode(book_with(mixed_scores)))
+  wait(1s)
+  expect tab.is_visible("Test the sky")
 }

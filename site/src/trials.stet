@@ -4,6 +4,7 @@ import ./chance { new_seed }
 import ./compose { Outcrop }
 import ./logbook { Pick }
 import ./plan { Plan }
+import ./saves { erase_save }
 import ./station { Cue }
 import ./trial_log { TrialLog }
 
@@ -33,4 +34,7 @@ pub fn open_result(cue: Cue) { @saved.change(it => it.open_result(cue)) }
 
 pub fn close() { @saved.change(it => it.close()) }
 
-pub fn erase() { @saved.set(TrialLog()) }
+pub fn erase() {
+  erase_save("trials")
+  @saved.set(TrialLog())
+}
