@@ -51,7 +51,11 @@ pub view Fieldwork(
 
   live is_sky_known = outcrop.station.has(:sky) or pick is not none
   live sky_name = if @is_sky_known { outcrop.weather.title } else { "Unknown sky" }
-  live light_description = if @is_sky_known { @sky.description } else { outcrop.light_description() }
+  live light_description = if @is_sky_known {
+    @sky.description
+  } else {
+    outcrop.light_description()
+  }
 
   // Draws the scene again whenever the light has changed, or the canvas is blank. A slow device
   // skips the steps between. It returns only if there's no scene to draw.
