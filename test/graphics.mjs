@@ -43,6 +43,24 @@ await withTab(async (tab) => {
   assert.deepEqual((await texts(".comparison p")).map((line) => line.split(" ")[1]), ["47%", "54%", "43%"]);
   assert.equal(await saved(tab), fivePicks);
 
+  // With a sky that's chosen while the picture is gone.
+  await tab.pressButton("Green haze");
+  await tab.waitFor(() => document.querySelector(".comparison p").textContent.includes("56%"));
+  const green = await tab.run(fingerprint);
+  await tab.pressButton("Red dust");
+  await waitForPicture(tab, red);
+  await restartGraphics(tab, async () => {
+    const notice = "The picture can't be shown just now. If it doesn't come back by itself, reload the page.";
+    assert.deepEqual(await texts(".fieldwork:not([hidden]) :is(.notice, .tag)"), [notice]);
+    await tab.pressButton("Green haze");
+    await tab.waitFor(() => document.querySelector(".comparison p").textContent.includes("56%"));
+    assert.deepEqual(await texts(".fieldwork:not([hidden]) :is(.notice, .tag)"), [notice]);
+  });
+  await waitForPicture(tab, green);
+  assert.deepEqual(await texts(".skies [aria-pressed=true]"), ["Green haze"]);
+  assert.deepEqual((await texts(".tag")).sort(), ["Decoy", "True gray", "Yours"]);
+  assert.deepEqual((await texts(".comparison p")).map((line) => line.split(" ")[1]), ["56%", "62%", "35%"]);
+
   await tab.pressButton("Next scene");
   await tab.waitForStones();
   assert.equal(await tab.run(fingerprint), sixth, "the next scene has another picture");

@@ -280,3 +280,19 @@ test "Start over also erases a trial that couldn't be saved" {
   wait(1s)
   expect tab.is_visible("Test the sky")
 }
+
+test "a pick by Tab and Space is saved as just this text, and going on changes only the scene" {
+  set_time_limit(120s)
+  tab = open_with(book_with([]))
+  expect tab.is_visible(
+    "They're lit by an amber sun in a crimson sky. Pick the one that would be gray in white light."
+  )
+  for _ in 0..4 { tab.press("tab") }
+  tab.press("space")
+  text = `{"seed":2027,"scene":0,"picks":[{"stone":3,"correction":68,"is_gray":false,"color":{"red":93,"green":104,"blue":111}}],"earlier":[]}`
+  expect tab.stored(:local, "logbook") == text and tab.stored(:local, "trials") is none
+  wait(6s)
+  tab.click("Next scene")
+  expect tab.stored(:local, "logbook") == text.replace(`"scene":0`, `"scene":1`)
+  expect tab.stored(:local, "trials") is none
+}

@@ -1,10 +1,7 @@
 import random
-import ./playing { book_with }
+import ./playing { book_with, steady }
 
-// An expedition with the same score in all three scenes of each station.
-fn steady(scores: [i16]) -> List<Pick> {
-  book_with(scores.flat_map(score => [score, score, score])).picks
-}
+fn steady_picks(scores: [i16]) -> List<Pick> { book_with(steady(scores)).picks }
 
 test "an average is rounded to the nearest percent, on either side of zero" {
   expect average(book_with([100, 100, 0]).picks) == 67
@@ -13,23 +10,24 @@ test "an average is rounded to the nearest percent, on either side of zero" {
 }
 
 test "each drop is put down to the cue that had just gone" {
-  picks = steady([100, 90, 50, 55, 30])
+  picks = steady_picks([100, 90, 50, 55, 30])
   expect Cue.all.map(cue => drop_without(cue, picks)) == [10, 40, -5, 25]
   expect headline(picks) == "You leaned most on the highlights"
 }
 
 test "a tie names both cues, and a small drop or a rise names none" {
-  expect headline(steady([100, 85, 85, 70, 70])) == "You leaned most on the equipment and the sky"
-  expect headline(steady([60, 46, 100, 100, 100])) == "You didn't lean on any one cue"
+  expect headline(steady_picks([100, 85, 85, 70, 70]))
+    == "You leaned most on the equipment and the sky"
+  expect headline(steady_picks([60, 46, 100, 100, 100])) == "You didn't lean on any one cue"
 }
 
 test "several expeditions are pooled station by station" {
-  picks = steady([100, 90, 50, 55, 30]) + steady([80, 10, 50, 45, 0])
+  picks = steady_picks([100, 90, 50, 55, 30]) + steady_picks([80, 10, 50, 45, 0])
   expect Station.all.map(station => average(picks_at(station, picks))) == [90, 50, 50, 50, 15]
 }
 
 test "a loss isn't blamed when it led from three wrong stones to three gray ones" {
-  expect headline(steady([140, 100, 100, 100, 100])) == "You didn't lean on any one cue"
+  expect headline(steady_picks([140, 100, 100, 100, 100])) == "You didn't lean on any one cue"
 }
 
 test "a loss is blamed when it led from three gray stones to three wrong ones" {
@@ -62,7 +60,7 @@ test "a tie that could be chance names both cues in the line under the headline"
 
 test "a cost under 15 gets no line about chance, however the picks are scattered" {
   picks = each(
-    steady([100, 100, 100, 100, 100]),
+    steady_picks([100, 100, 100, 100, 100]),
     book_with(List.filled_by(15, i => i16(i % 3 * 50 - i))).picks,
   )
   expect headline(picks) == "You didn't lean on any one cue" and caveat(picks) is none

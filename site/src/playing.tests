@@ -33,6 +33,9 @@ pub fn scored(correction: i16) -> Pick {
   Pick { stone: 0, correction, is_gray: correction == 100, color }
 }
 
+// An expedition's scores, with the same one in all three scenes of each station.
+pub fn steady(scores: [i16]) -> List<i16> { scores.flat_map(score => [score, score, score]) }
+
 pub fn eight(score: i16) -> List<i16> { List.filled(8, score) }
 
 // These lose 30 points, give or take 11.

@@ -260,3 +260,31 @@ fn expect_named_sky_to_be_described(tab: BrowserTab) {
       unseen
     }
 }
+
+test "a pick that goes too far is told so, and its pebble stands at its exact score" {
+  set_time_limit(120s)
+  tab = open_scene(1)
+  pick_and_watch(tab, 3)
+  expect tab.texts(css("h2")) == ["Too far"]
+  expect tab.is_visible("You blamed the light for some color that was really in the stone.")
+  expect tab.texts(css(".score strong")) == ["137%"]
+  expect tab.attribute(css(".pick"), "style") == "left: 93.5%;"
+  expect tab.texts(css(".comparison b"))[1] == "Yours"
+  expect tab.texts(css(".comparison p"))[1] == "Saturation 53% → 18%"
+}
+
+test "the keys move the slider by a step, back to the first picture, and on to the white one" {
+  set_time_limit(120s)
+  room = darkroom.open(itinerary(seed)[0], 20) else panic("no scene")
+  tab = open_scene(1)
+  tab.resize(1700, 896)
+  pick_and_watch(tab, 3)
+  tab.focus("White light")
+  expect tab.value("White light") == "200"
+  for (key, whiteness) in [("left", 195), ("home", 0), ("end", 200)] {
+    tab.press(key)
+    wait(1s)
+    expect tab.value("White light") == "{whiteness}"
+    expect_canvas_to_show(tab, room.picture(whiteness))
+  }
+}

@@ -3,8 +3,8 @@ import json
 import test_tabs { BrowserTab, css, wait }
 import ../counting { count_row }
 import ../playing {
-  book_with, clear_with, clear_without, eight, ground_with, ground_without, mixed_scores,
-  open_with_text, open_with_trials, pick_and_watch, play_on, play_trial, saved_trials,
+  book_with, clear_with, clear_without, eight, ground_with, ground_without, mixed_scores, open_with,
+  open_with_text, open_with_trials, pick_and_watch, play_on, play_trial, saved_trials, steady,
 }
 import ../trial_log { TrialLog }
 
@@ -263,4 +263,39 @@ test "on a phone, the result and the report open at their headlines, and don't s
     expect 0.0 <= headline.y and headline.y + headline.height <= F64(height)
     expect not tab.overflows_horizontally(css("html"))
   }
+}
+
+test "a loss and a gain of one point are worded so, and each station lists its cues" {
+  tab = open_with(book_with(steady([100, 99, 100, 100, 100])))
+  expect tab.texts(css(".lessons strong"))
+    == ["Lost 1 point", "Gained 1 point", "No change", "No change"]
+  expect_finding(tab, "You didn't lean on any one cue", [])
+  expect tab.texts(css(".station small")) == [
+    "equipment, highlights, sky, ground",
+    "highlights, sky, ground",
+    "sky, ground",
+    "ground",
+    "only the stones",
+  ]
+}
+
+test "when all four cues tie, all are named and marked" {
+  tab = open_with(book_with(steady([100, 80, 60, 40, 20])))
+  expect tab.texts(css(".lessons strong")) == List.filled(4, "Lost 20 points")
+  expect_finding(
+    tab,
+    "You leaned most on the equipment and the highlights and the sky and the ground",
+    ["Without the equipment", "Without the highlights", "Without the sky", "Without the ground"],
+  )
+}
+
+test "including an earlier expedition isn't saved, and doesn't outlast a reload" {
+  tab = second_report_after(TrialLog())
+  saved = tab.stored(:local, "logbook")
+  tab.click("Include 1 earlier expedition")
+  expect tab.has_text(css(".summary"), "You found 6 of 30 gray stones")
+  expect tab.is_checked(css("[role=switch]")) and tab.stored(:local, "logbook") == saved
+  tab.reload()
+  expect not tab.is_checked(css("[role=switch]"))
+  expect tab.has_text(css(".summary"), "You found 3 of 15 gray stones")
 }
