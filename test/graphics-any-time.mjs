@@ -6,15 +6,15 @@ import { bookAt, fingerprint, withTab } from "./chromium.mjs";
 import { restartGraphics, saved, waitForPicture } from "./restarting.mjs";
 
 // What a player has in place of the picture.
-function stage() {
-  const count = (selector) => document.querySelectorAll(`.fieldwork:not([hidden]) .stage :is(${selector})`).length;
+function easel() {
+  const count = (selector) => document.querySelectorAll(`.fieldwork:not([hidden]) .easel :is(${selector})`).length;
   return { alerts: count("[role=alert]"), stones: count("[role=button]"), marks: count(".picked, .answer, .tag") };
 }
 
 await withTab(async (tab) => {
   async function expectNoPicture(when) {
     await tab.waitFor(() => document.querySelector(".fieldwork:not([hidden]) [role=status]")?.className !== "notice");
-    assert.deepEqual(await tab.run(stage), { alerts: 1, stones: 0, marks: 0 }, when);
+    assert.deepEqual(await tab.run(easel), { alerts: 1, stones: 0, marks: 0 }, when);
   }
 
   // Leaves a scene open that has just begun to load.

@@ -13,6 +13,8 @@ import ./views/trial_scenes { TrialScenes }
 
 const config = site.Config { base: "./", wasm: ["site/src/darkroom"] }
 
+const damage_warning = "Your saved progress couldn't be read, so this is a new expedition."
+
 with Search = FullSearch {}
 
 view Page() {
@@ -39,6 +41,7 @@ view Page() {
             finish="See your field report"
             pick={book.picks.get(scene)}
             is_current={scene == book.scene}
+            warning={if expedition.is_damaged { damage_warning } else { none }}
             on.pick={expedition.record(scene, value)}
             on.next={expedition.move_on()}
           />

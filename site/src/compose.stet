@@ -10,11 +10,6 @@ import ./world/world { World }
 // The same outcrop always gives the same scene.
 pub data Outcrop { seed: Int, station: Station, weather: Weather }
 
-// Where the sky can't be seen, naming it would hand that cue back.
-pub fn Outcrop.light_description(self) -> Str {
-  if @station.has(:sky) { @weather.description } else { "a sun and a sky that you can't see" }
-}
-
 pub const usual_heap_limit = 20
 
 // No heap that was tried could be painted so as to keep the rules.

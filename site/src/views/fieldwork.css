@@ -6,11 +6,8 @@
   justify-content: center;
 }
 
-.stage { position: relative; align-self: start; overflow: hidden; border-radius: 0.5rem; background: black; }
-canvas { display: block; width: 100%; height: auto; }
-.notice { position: absolute; inset: 0; display: grid; gap: 1rem; place-content: center; justify-items: center; margin: 0; padding: 1rem; }
 .panel { display: flex; flex-direction: column; gap: 0.75rem; }
-.damage { padding: 0.5rem 0.75rem; border: 1px solid var(--line); border-radius: 0.5rem; }
+.warning { padding: 0.5rem 0.75rem; border: 1px solid var(--line); border-radius: 0.5rem; }
 progress { width: 100%; }
 
 /* A solid bar that stays in sight while the panel scrolls under it. Its shadows cover whatever
@@ -29,7 +26,6 @@ progress { width: 100%; }
 /* An upright phone has the panel below the picture. */
 @media (max-width: 52rem) and (orientation: portrait), (max-width: 35rem) {
   .fieldwork:not([hidden]) { grid-template-columns: minmax(0, 140dvh); gap: 1rem; }
-  .stage { margin-inline: -1rem; border-radius: 0; }
 }
 
 /* On a phone that's on its side, only the panel scrolls, so the picture never leaves the screen. */
