@@ -1,20 +1,21 @@
 // In the first scene of these tests, stone 1 is the decoy and stone 6 is gray.
-import test_tabs { BrowserTab, css, open_tab, wait }
+import test_tabs { BrowserTab, css, wait }
 import ./compose { compose }
-import ./counting { count_row }
 import ./darkroom
 import ./itinerary { itinerary }
 import ./logbook { Logbook }
-import ./playing {
-  book_with, colors_at, expect_canvas_to_show, mixed_scores, open_with, pick_and_watch, picture,
-  pin_of, play_on, seed, spread, stone_spots, swatch,
+import ./testing/counting { count_row }
+import ./testing/looking {
+  colors_at, expect_canvas_to_show, picture, pin_of, spread, stone_spots, swatch,
 }
+import ./testing/playing { open_page, open_scene, open_with, pick_and_watch }
+import ./testing/samples { book_after, book_with, mixed_scores, mixed_twice, play_on, seed }
 
 with test_tabs
 
 test "the light turns white slowly, and then just the tagged stone is gray on the canvas" {
   set_time_limit(120s)
-  tab = open_with(book_with([]))
+  tab = open_scene(1)
   spots = stone_spots(tab)
   gray_outline = tab.attribute("Stone 6", "points")
   before = colors_at(tab, spots).map(spread)
@@ -42,7 +43,7 @@ test "the light turns white slowly, and then just the tagged stone is gray on th
 test "the canvas has the darkroom's own bytes, before the reveal, after it and in between" {
   set_time_limit(120s)
   room = darkroom.open(itinerary(seed)[0], 20) else panic("no scene")
-  tab = open_with(book_with([]))
+  tab = open_scene(1)
 
   // In this window the canvas is at its own size.
   tab.resize(1700, 896)
@@ -57,7 +58,7 @@ test "the canvas has the darkroom's own bytes, before the reveal, after it and i
 
 test "the keyboard alone picks a stone, and goes on to blue dusk" {
   set_time_limit(120s)
-  tab = open_with(book_with([]))
+  tab = open_scene(1)
   for _ in 0..6 { tab.press("tab") }
   tab.press("enter")
   wait(6s)
@@ -71,7 +72,7 @@ test "the keyboard alone picks a stone, and goes on to blue dusk" {
 
 test "reloading in the middle of a reveal gives no second pick" {
   set_time_limit(120s)
-  tab = open_with(book_with([]))
+  tab = open_scene(1)
   tab.click("Stone 3")
   wait(2s)
   tab.reload()
@@ -81,9 +82,7 @@ test "reloading in the middle of a reveal gives no second pick" {
 
 test "a first visit starts at base camp, and the pick is made in the scene that was shown" {
   set_time_limit(120s)
-  tab = open_tab("/")
-  tab.set_frame_rate(2)
-  wait(1s)
+  tab = open_page()
   expect tab.texts(css(".cues li")) == ["Equipment", "Highlights", "Sky", "Ground"]
   outline = tab.attribute("Stone 4", "points")
   pick_and_watch(tab, 4)
@@ -92,14 +91,14 @@ test "a first visit starts at base camp, and the pick is made in the scene that 
 
 test "the third station says which cues have gone" {
   set_time_limit(120s)
-  tab = open_with(book_with([0, 0, 0, 0, 0, 0]))
+  tab = open_scene(7)
   expect tab.texts(css("[aria-current]")) == ["Dust flats"]
   expect tab.texts(css(".cues li")) == ["No equipment", "No highlights", "Sky", "Ground"]
 }
 
 test "a near miss is scored, and set beside the decoy and the answer" {
   set_time_limit(120s)
-  tab = open_with(book_with([]))
+  tab = open_scene(1)
   spots = stone_spots(tab)
   pick_and_watch(tab, 4)
   expect tab.texts(css("h2")) == ["Not far enough"]
@@ -120,7 +119,7 @@ test "a near miss is scored, and set beside the decoy and the answer" {
 
 test "after a right answer, the slider brings back the very same picture" {
   set_time_limit(120s)
-  tab = open_with(book_with([]))
+  tab = open_scene(1)
   spots = stone_spots(tab)
   before = colors_at(tab, spots)
   pick_and_watch(tab, 6)
@@ -166,10 +165,7 @@ test "a loss that's lost in the scatter isn't reported as a finding" {
 }
 
 test "the same loss is a finding once an earlier expedition bears it out" {
-  var book = book_with(mixed_scores)
-  book.set_out_again(book.seed)
-  play_on(edit book, mixed_scores)
-  tab = open_with(book)
+  tab = open_with(mixed_twice())
   costs = tab.texts(css(".lessons strong"))
   tab.click("Include 1 earlier expedition")
   expect tab.texts(css(".lessons strong")) == costs
@@ -197,7 +193,7 @@ test "each tag leads to the stone that it names, and only neutral paint counts a
     (other, [("True gray", gray), ("Decoy", draft.decoy), ("Yours", other)], 0),
   )
 
-  tab = open_with(book_with(List.filled(14, i16(0))))
+  tab = open_scene(15)
   pick_and_watch(tab, picked + 1)
   expect tab.count(css(".tag")) == tags.size
   for (name, stone) in tags {
@@ -226,10 +222,7 @@ test "a tag's pin doesn't slip onto the stone in front of its own" {
 }
 
 test "an earlier expedition can be pooled with this one" {
-  var book = book_with(List.filled(15, i16(100)))
-  book.set_out_again(book.seed)
-  play_on(edit book, mixed_scores)
-  tab = open_with(book)
+  tab = open_with(book_after([List.filled(15, i16(100))], mixed_scores))
   expect every row in 1..=5 { count_row(tab, row).size == 3 }
   tab.click("Include 1 earlier expedition")
   expect tab.has_text(css(".summary"), "found 18 of 30")
@@ -239,7 +232,7 @@ test "an earlier expedition can be pooled with this one" {
 
 test "on a phone, the last scene leads to the report, and that to a new expedition" {
   set_time_limit(120s)
-  tab = open_with(book_with(List.filled(14, i16(0))))
+  tab = open_scene(15)
   tab.resize(360, 740)
   expect tab.texts(css(".eyebrow")) == ["Scene 15 of 15 · Unknown sky"]
   expect tab.has_text(css(".panel"), "a sun and a sky that you can't see")
@@ -273,7 +266,7 @@ test "on a small phone, the explanation opens at its beginning, and the keyboard
 
 test "starting over asks first, and cuts a reveal short" {
   set_time_limit(120s)
-  tab = open_with(book_with(List.filled(14, i16(0))))
+  tab = open_scene(15)
   tab.click("Start over")
   tab.press("escape")
   expect tab.count(css(".trail .swatch")) == 14
@@ -288,10 +281,8 @@ test "starting over asks first, and cuts a reveal short" {
 
 test "two tabs share one expedition, and a scene takes one pick between them" {
   set_time_limit(120s)
-  first = open_with(book_with(List.filled(14, i16(0))))
-  second = open_tab("/")
-  second.set_frame_rate(2)
-  wait(1s)
+  first = open_scene(15)
+  second = open_page()
   expect second.is_visible("Stone 5")
   pick_and_watch(first, 2)
   expect not second.is_visible("Stone 5")
@@ -302,7 +293,7 @@ test "two tabs share one expedition, and a scene takes one pick between them" {
 
 test "on a phone that's on its side, the reveal ends with the picture still in sight" {
   set_time_limit(120s)
-  tab = open_with(book_with(List.filled(14, i16(0))))
+  tab = open_scene(15)
   tab.resize(844, 340)
   pick_and_watch(tab, 12)
   expect tab.bounding_box(css(".picked")).y >= 0.0
@@ -310,7 +301,7 @@ test "on a phone that's on its side, the reveal ends with the picture still in s
 
 test "in any window, the picture stays put through the reveal, and Enter then goes on" {
   set_time_limit(120s)
-  tab = open_with(book_with(List.filled(14, i16(0))))
+  tab = open_scene(15)
 
   // Two widths for each layout, in a window that's too short for the panel and one that isn't.
   tab.resize(each(360, 740, 844, 1280), each(330, 900))

@@ -1,12 +1,14 @@
 // What's saved, and what the player sees when the browser's storage goes wrong. In the first scene,
 // stone 6 is gray.
 import json
-import test_tabs { BrowserTab, css, open_tab, role, wait }
-import ./playing {
-  book_with, colors_at, stone_spots, open_with, open_with_text, pick_and_watch, play_on, picture,
-  seed, logged_stone, mixed_scores, play_trial,
-}
+import test_tabs { BrowserTab, css, role, wait }
 import ./search { Search }
+import ./testing/looking { colors_at, picture, stone_spots }
+import ./testing/playing {
+  erase_my_picks, logged_stone, open_page, open_scene, open_with, open_with_text, pick_and_watch,
+  replace_logbook, saved_logbook,
+}
+import ./testing/samples { after_one, book_after, book_with, mixed_scores, play_on, seed }
 import ./trial_log { TrialLog }
 
 with test_tabs
@@ -29,12 +31,9 @@ test "sound progress is taken up without a word" {
 
 test "setting out again saves every pick so far, and takes a new route" {
   set_time_limit(120s)
-  var finished = book_with(List.filled(15, i16(40)))
-  finished.set_out_again(seed)
-  play_on(edit finished, List.filled(15, i16(70)))
-  tab = open_with(finished)
+  tab = open_with(book_after([List.filled(15, i16(40))], List.filled(15, i16(70))))
   tab.click("Set out again")
-  next = json.decode<Logbook>(tab.stored(:local, "logbook") else "")
+  next = saved_logbook(tab)
   expect next.earlier.map(it => Int(it.correction)) == List.filled(15, 40) + List.filled(15, 70)
   expect next.picks.is_empty() and next.seed != seed
 }
@@ -79,7 +78,7 @@ test "the verdict comes from the scene, whatever the saved pick says of itself" 
 
 test "with storage full, the game goes on and says that it isn't saved" {
   set_time_limit(120s)
-  tab = open_with(book_with([]))
+  tab = open_scene(1)
   tab.set_storage_full(true)
   pick_and_watch(tab, 6)
   expect tab.texts(css("h2")) == ["That's the gray one"]
@@ -90,9 +89,7 @@ test "with storage full, the game goes on and says that it isn't saved" {
 
 test "if the site's data is cleared after a reveal, the next pick isn't made in white light" {
   set_time_limit(120s)
-  tab = open_tab("/")
-  tab.set_frame_rate(2)
-  wait(1s)
+  tab = open_page()
   spots = stone_spots(tab)
   colored = colors_at(tab, spots)
   pick_and_watch(tab, 1)
@@ -104,15 +101,13 @@ test "if the site's data is cleared after a reveal, the next pick isn't made in 
 
 test "however and whenever a pick is lost, its scene is played from the start" {
   set_time_limit(120s)
-  tab = open_tab("/")
-  tab.set_frame_rate(2)
-  wait(1s)
+  tab = open_page()
   spots = stone_spots(tab)
   colored = colors_at(tab, spots)
   tab.click("Stone 1")
   wait(each(2.5s, 6s))
 
-  current = json.decode<Logbook>(tab.stored(:local, "logbook") else "")
+  current = saved_logbook(tab)
   older = json.encode(Logbook(current.seed))
   tab.store(:local, "logbook", each(none, some(older)))
   wait(1s)
@@ -124,19 +119,13 @@ test "however and whenever a pick is lost, its scene is played from the start" {
 
 test "damage while the page is open loses nothing, and no new expedition is announced" {
   set_time_limit(120s)
-  tab = open_with(book_with(List.filled(14, i16(0))))
+  tab = open_scene(15)
   tab.store(:local, "logbook", "damaged")
   wait(1s)
   expect tab.texts(css(".eyebrow")) == ["Scene 15 of 15 · Unknown sky"]
   expect not tab.is_visible(notice)
   tab.click("Stone 1")
-  expect json.decode<Logbook>(tab.stored(:local, "logbook") else "").picks.size == 15
-}
-
-fn erase_my_picks(tab: BrowserTab) {
-  tab.click("Start over")
-  tab.click("Erase my picks")
-  wait(1s)
+  expect saved_logbook(tab).picks.size == 15
 }
 
 fn cut_short(text: Str) -> Text { text[..text.size - 30] }
@@ -145,11 +134,7 @@ fn is_anywhere(tab: BrowserTab, text: Str) -> Bool {
   tab.stored_keys(:local).any(key => tab.stored(:local, key) == text)
 }
 
-fn begun_trial() -> Text {
-  var log = TrialLog()
-  play_trial(edit log, :sky, [77], [77])
-  json.encode(log)
-}
+fn begun_trial() -> Text { json.encode(after_one(:sky, [77], [77])) }
 
 test "after Start over, the next player isn't told of the last one's damaged trials" {
   set_time_limit(120s)
@@ -159,10 +144,9 @@ test "after Start over, the next player isn't told of the last one's damaged tri
   erase_my_picks(tab)
   if each(true, false) { tab.reload() }
 
-  var next = json.decode<Logbook>(tab.stored(:local, "logbook") else "")
+  var next = saved_logbook(tab)
   play_on(edit next, mixed_scores)
-  tab.store(:local, "logbook", json.encode(next))
-  wait(1s)
+  replace_logbook(tab, next)
   expect tab.is_visible("Field report") and tab.texts(role(:alert)).is_empty()
   expect tab.texts(css(".lessons button")).all(label => label.starts_with("Test the"))
   expect not is_anywhere(tab, damaged)
@@ -246,7 +230,7 @@ test "whatever is saved, and however it got there, Start over leaves nothing of 
   set_time_limit(120s)
   (progress, log) = (json.encode(book_with(mixed_scores)), begun_trial())
   tab = open_with_text(progress, trials: log)
-  other = open_tab("/")
+  other = open_page()
   tab.store(:local, "trials of another site", "kept")
 
   arrival = each("before the page", "while it's open", "unheard", "with storage full")
@@ -276,14 +260,13 @@ test "Start over also erases a trial that couldn't be saved" {
 
   // A page with an unsaved logbook ignores any other, so this gets the new one saved.
   tab.click("Stone 1")
-  tab.store(:local, "logbook", json.encode(book_with(mixed_scores)))
-  wait(1s)
+  replace_logbook(tab, book_with(mixed_scores))
   expect tab.is_visible("Test the sky")
 }
 
 test "a pick by Tab and Space is saved as just this text, and going on changes only the scene" {
   set_time_limit(120s)
-  tab = open_with(book_with([]))
+  tab = open_scene(1)
   expect tab.is_visible(
     "They're lit by an amber sun in a crimson sky. Pick the one that would be gray in white light."
   )

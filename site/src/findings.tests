@@ -1,5 +1,5 @@
 import random
-import ./playing { book_with, steady }
+import ./testing/samples { book_with, mixed_scores, steady }
 
 fn steady_picks(scores: [i16]) -> List<Pick> { book_with(steady(scores)).picks }
 
@@ -37,7 +37,7 @@ test "a loss is blamed when it led from three gray stones to three wrong ones" {
 }
 
 test "the margin of chance shrinks with a second expedition" {
-  picks = book_with([100, 100, 64, 100, 140, 39, 60, 20, 43, 80, 0, 43, 0, -40, 19]).picks
+  picks = book_with(mixed_scores).picks
 
   // The margins are about 59.9 and 37.9.
   expect could_be_chance(59, picks) and not could_be_chance(60, picks)

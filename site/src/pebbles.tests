@@ -1,4 +1,4 @@
-import ./playing { book_with, scored }
+import ./testing/samples { book_with, scored }
 
 fn row(scores: [i16]) -> List<(Int, Int)> {
   pebbles_for(scores.map(scored)).map(pebble => (pebble.score, pebble.count))

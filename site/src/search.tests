@@ -3,7 +3,8 @@ import ./compose { compose }
 import ./darkroom
 import ./itinerary { itinerary }
 import ./outline { Outline }
-import ./playing { book_with, open_with, pick_and_watch, seed }
+import ./testing/playing { erase_my_picks, open_scene, open_with, pick_and_watch }
+import ./testing/samples { book_at_scene, book_with, seed }
 
 // The searches in `barren`, counting from 0, give up at once.
 shared type ShortSearch { barren: List<Int>, begun: Int = 0 }
@@ -20,19 +21,17 @@ const no_heap = "No fair heap of stones has turned up here yet."
 test "a scene that can't be found says so, and starting over finds another"
     with test_tabs, Search = ShortSearch { barren: [0] } {
   set_time_limit(120s)
-  tab = open_with(book_with(List.filled(14, i16(0))))
+  tab = open_scene(15)
   expect tab.texts(role(:alert)) == [no_heap]
   expect tab.count(css(".target")) == 0 and tab.texts(css("main")) == ["{no_heap} Try again"]
-  tab.click("Start over")
-  tab.click("Erase my picks")
-  wait(1s)
+  erase_my_picks(tab)
   expect tab.texts(role(:alert)).is_empty() and tab.count(css(".target")) == 12
 }
 
 test "the next scene's trouble waits until the player gets there"
     with test_tabs, Search = ShortSearch { barren: [1] } {
   set_time_limit(120s)
-  tab = open_with(book_with(List.filled(13, i16(0))))
+  tab = open_scene(14)
   pick_and_watch(tab, 1)
   expect tab.texts(role(:alert)).is_empty()
   tab.click("Next scene")
@@ -41,7 +40,7 @@ test "the next scene's trouble waits until the player gets there"
 
 test "no reveal is promised for a scene that isn't there"
     with test_tabs, Search = ShortSearch { barren: [0] } {
-  var book = book_with(List.filled(14, i16(0)))
+  var book = book_at_scene(15)
   book.record(seed, 14, book.picks[0])
   tab = open_with(book)
   wait(6s)
@@ -51,7 +50,7 @@ test "no reveal is promised for a scene that isn't there"
 test "a player whose scene can't be found goes on without erasing their picks"
     with test_tabs, Search = ShortSearch { barren: [0] } {
   set_time_limit(120s)
-  tab = open_with(book_with(List.filled(14, i16(0))))
+  tab = open_scene(15)
   tab.click("Try again")
   wait(1s)
   expect tab.count(css(".target")) == 12 and tab.count(css(".trail .swatch")) == 14
@@ -61,7 +60,7 @@ test "a player whose scene can't be found goes on without erasing their picks"
 test "going on finds the outcrop's own scene and keeps the logbook, before a pick or after it"
     with test_tabs, Search = ShortSearch { barren: [0, 1, 2] } {
   set_time_limit(120s)
-  var book = book_with(List.filled(14, i16(0)))
+  var book = book_at_scene(15)
   is_picked = each(false, true)
   if is_picked { book.record(seed, 14, book.picks[0]) }
   tab = open_with(book)

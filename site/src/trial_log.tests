@@ -1,5 +1,5 @@
 import json
-import ./playing { play_trial, scored }
+import ./testing/samples { at_fifth_scene, play_trial, scored }
 
 fn here(log: TrialLog) -> Outcrop {
   trial = log.showing() else panic("no trial is open")
@@ -45,8 +45,7 @@ test "a cue's unfinished trial is resumed, and only a finished one makes way for
 }
 
 test "a saved log reads back, unless it breaks the rules" {
-  var log = TrialLog()
-  play_trial(edit log, :sky, [90, 90], [60, 60])
+  var log = at_fifth_scene(:sky)
   log.take_up(:ground, Plan(2))
   text = json.encode(log)
   expect json.try_decode<TrialLog>(text) == log

@@ -1,13 +1,15 @@
 // Playing a trial on the page, and what's saved of it.
 import json
-import test_tabs { BrowserTab, css, open_tab, role, wait }
+import test_tabs { BrowserTab, css, role, wait }
 import ./compose { compose }
 import ./darkroom
-import ./logbook { Logbook }
 import ./outline { Outline }
-import ./playing {
-  book_with, eight, mixed_scores, open_with, open_with_text, open_with_trials, pick_and_watch,
-  play_on, play_trial, saved_trials,
+import ./testing/playing {
+  open_page, open_with, open_with_text, open_with_trials, pick_and_watch, replace_logbook,
+  saved_logbook, saved_trials,
+}
+import ./testing/samples {
+  after_one, at_fifth_scene, book_with, eight, mixed_scores, play_on, play_trial,
 }
 
 with test_tabs
@@ -17,13 +19,6 @@ fn buttons(tab: BrowserTab) -> List<Text> { tab.texts(css(".lessons button")) }
 fn click_and_wait(tab: BrowserTab, target: Str) {
   tab.click(target)
   wait(1s)
-}
-
-// The equipment's trial, open at its fifth scene.
-fn at_fifth_scene() -> TrialLog {
-  var stored = TrialLog()
-  play_trial(edit stored, :equipment, [90, 90], [60, 60])
-  stored
 }
 
 test "each card starts a trial of its own cue" {
@@ -45,8 +40,7 @@ test "each card starts a trial of its own cue" {
 
 test "a trial's scene is its plan's own, and the canyon's sky isn't named until the pick" {
   set_time_limit(120s)
-  var stored = TrialLog()
-  play_trial(edit stored, :sky, [90, 90], [60, 60])
+  stored = at_fifth_scene(:sky)
   tab = open_with_trials(stored)
 
   // A round's first two scenes are on opposite sides.
@@ -76,7 +70,7 @@ test "a trial's scene is its plan's own, and the canyon's sky isn't named until 
 
 test "a trial that's paused in a reveal outlasts another trial, an expedition and a reload" {
   set_time_limit(120s)
-  tab = open_with_trials(at_fifth_scene())
+  tab = open_with_trials(at_fifth_scene(:equipment))
   fifth = tab.attribute("Stone 3", "points")
   click_and_wait(tab, "Stone 3")
   tab.click("Back to report")
@@ -86,10 +80,9 @@ test "a trial that's paused in a reveal outlasts another trial, an expedition an
   tab.click("Set out again")
   expect tab.has_text(css(".eyebrow"), "Scene 1 of 15")
 
-  var book = json.decode<Logbook>(tab.stored(:local, "logbook") else "")
+  var book = saved_logbook(tab)
   play_on(edit book, List.filled(14, i16(0)))
-  tab.store(:local, "logbook", json.encode(book))
-  wait(1s)
+  replace_logbook(tab, book)
   pick_and_watch(tab, 1)
   tab.click("See your field report")
   expect buttons(tab) == [
@@ -113,10 +106,8 @@ test "a trial that's paused in a reveal outlasts another trial, an expedition an
 
 test "two tabs share a trial, and its scene takes one pick between them" {
   set_time_limit(120s)
-  first = open_with_trials(at_fifth_scene())
-  second = open_tab("/")
-  second.set_frame_rate(2)
-  wait(1s)
+  first = open_with_trials(at_fifth_scene(:equipment))
+  second = open_page()
   expect second.is_visible("Stone 5")
   pick_and_watch(first, 2)
   expect not second.is_visible("Stone 5")
@@ -127,7 +118,7 @@ test "two tabs share a trial, and its scene takes one pick between them" {
 
 test "a tab that hasn't heard of another's move can't pick over it" {
   set_time_limit(120s)
-  var stored = at_fifth_scene()
+  var stored = at_fifth_scene(:equipment)
   tab = open_with_trials(stored)
   (has_moved_on, has_switched) = each((false, false), (true, false), (false, true))
   if has_switched {
@@ -144,8 +135,7 @@ test "a tab that hasn't heard of another's move can't pick over it" {
 
 test "starting over warns of the trials, and erases them only if it's confirmed" {
   set_time_limit(120s)
-  var stored = TrialLog()
-  play_trial(edit stored, :sky, eight(90), eight(60))
+  var stored = after_one(:sky, eight(90), eight(60))
   play_trial(edit stored, :ground, [90, 90], [60, 60])
   tab = open_with_trials(stored)
   tab.click("Start over")
@@ -181,8 +171,8 @@ test "damaged trials are owned up to, a copy is kept, and the report is unharmed
 
 test "a damaged logbook begins a new expedition, and leaves the trials alone" {
   set_time_limit(120s)
-  tab = open_with_text("damaged", trials: json.encode(at_fifth_scene()))
+  tab = open_with_text("damaged", trials: json.encode(at_fifth_scene(:equipment)))
   expect tab.texts(css(".eyebrow")) == ["Scene 1 of 15 · Red dust"]
   tab.click("Stone 1")
-  expect saved_trials(tab) == at_fifth_scene() and not tab.is_visible("Back to report")
+  expect saved_trials(tab) == at_fifth_scene(:equipment) and not tab.is_visible("Back to report")
 }

@@ -1,18 +1,16 @@
 // Trying other skies after the reveal.
-import json
-import test_tabs { BrowserTab, css, open_tab, wait }
+import test_tabs { BrowserTab, css, wait }
 import ../darkroom
 import ../itinerary { itinerary }
-import ../playing {
-  book_with, colors_at, expect_canvas_to_show, open_with, open_with_trials, pick_and_watch, picture,
-  play_trial, seed, stone_spots, swatch,
+import ../testing/looking {
+  colors_at, expect_canvas_to_show, expect_on_screen, picture, stone_spots, swatch,
 }
-import ../trial_log { TrialLog }
+import ../testing/playing {
+  open_page, open_scene, open_with_trials, pick_and_watch, replace_logbook,
+}
+import ../testing/samples { at_fifth_scene, book_at_scene, seed }
 
 with test_tabs
-
-// `number` counts from 1, as the page does.
-fn open_scene(number: Int) -> BrowserTab { open_with(book_with(List.filled(number - 1, i16(0)))) }
 
 fn skies(tab: BrowserTab) -> List<Text> { tab.texts(css(".skies button")) }
 
@@ -110,9 +108,8 @@ test "a sky that's chosen by keyboard isn't saved, or seen in another tab or aft
   expect after[0].starts_with("66%") and after[after.size - 1] == "39% → 0%"
   expect all_saved(tab) == saved and tab.stored_keys(:session).is_empty()
 
-  other = open_tab("/")
-  other.set_frame_rate(2)
-  wait(7s)
+  other = open_page()
+  wait(6s)
   expect marked(other) == ["Red dust"] and marked(tab) == ["Blue dusk"]
   tab.reload()
   wait(7s)
@@ -141,8 +138,7 @@ test "if a pick is lost under another sky, the scene is played again under its o
   before = colors_at(tab, spots)
   pick_and_watch(tab, 4)
   choose(tab, "Green haze")
-  tab.store(:local, "logbook", json.encode(book_with([0, 0, 0, 0])))
-  wait(1s)
+  replace_logbook(tab, book_at_scene(5))
   expect skies(tab).is_empty() and colors_at(tab, spots) == before
   pick_and_watch(tab, 4)
   expect marked(tab) == ["Violet dawn"] and saturations(tab)[0] == "2% → 32%"
@@ -150,8 +146,7 @@ test "if a pick is lost under another sky, the scene is played again under its o
 
 test "a trial's scene has the skies too, and neither keeps the choice nor passes it on" {
   set_time_limit(120s)
-  var log = TrialLog()
-  play_trial(edit log, :ground, [90, 90], [60, 60])
+  log = at_fifth_scene(:ground)
   (own, next) = (log.trials[0].outcrop(4).weather, log.trials[0].outcrop(5).weather)
   other = Weather.all.first_where(it => it != own and it != next) else panic("no third sky")
   tab = open_with_trials(log)
@@ -166,16 +161,12 @@ test "a trial's scene has the skies too, and neither keeps the choice nor passes
   expect marked(tab) == [next.title]
 }
 
-fn expect_on_screen(tab: BrowserTab, target: Str, width: Int, bottom: F64) {
-  box = tab.bounding_box(target)
-  expect 0.0 <= box.x and box.x + box.width <= F64(width)
-  expect 0.0 <= box.y and box.y + box.height <= bottom
-}
-
 fn expect_in_view_with_the_picture(tab: BrowserTab, controls: [Text], width: Int, height: Int) {
-  expect_on_screen(tab, picture, width, F64(height))
+  expect_on_screen(tab, picture, width, height)
   for control in controls {
-    expect_on_screen(tab, control, width, tab.bounding_box(css(".onward")).y)
+    expect_on_screen(tab, control, width, height)
+    box = tab.bounding_box(control)
+    expect box.y + box.height <= tab.bounding_box(css(".onward")).y
   }
 
   expect not tab.overflows_horizontally(css("html"))
@@ -225,8 +216,7 @@ test "in the canyon and on the cloth, a screen reader is told of the sky once th
   wait(1s)
   expect tab.name_of(picture) == unseen
 
-  tab.store(:local, "logbook", json.encode(book_with(List.filled(12, i16(0)))))
-  wait(1s)
+  replace_logbook(tab, book_at_scene(13))
   pick_and_watch(tab, 4)
   choose(tab, "Green haze")
   expect tab.name_of(picture) == "A heap of stones under a lime sun in a jade sky"
@@ -234,8 +224,7 @@ test "in the canyon and on the cloth, a screen reader is told of the sky once th
 
 test "at every station, the picture is described by just the sky that the page names or marks" {
   set_time_limit(120s)
-  var log = TrialLog()
-  play_trial(edit log, :ground, [90, 90], [60, 60])
+  log = at_fifth_scene(:ground)
   tab = if each(some(1), some(4), some(7), some(11), some(14), none) is some(number) {
     open_scene(number)
   } else {

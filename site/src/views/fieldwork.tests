@@ -1,20 +1,16 @@
 // How a scene fits on a phone, and what it does without its picture.
 import test_tabs { BrowserTab, css, wait }
-import ../playing { book_with, mixed_scores, open_with, open_with_text, pick_and_watch, picture }
+import ../testing/looking { expect_on_screen, picture }
+import ../testing/playing { open_scene, open_with, open_with_text, pick_and_watch }
+import ../testing/samples { book_with, mixed_scores }
 
 with test_tabs
 
 const question = css("h2", text: "Which stone is truly gray?")
 
-fn expect_on_screen(tab: BrowserTab, target: Str, width: Int, height: Int) {
-  box = tab.bounding_box(target)
-  expect 0.0 <= box.x and box.x + box.width <= F64(width)
-  expect 0.0 <= box.y and box.y + box.height <= F64(height)
-}
-
 test "a small phone on its side shows the whole picture and the question" {
   set_time_limit(120s)
-  tab = open_with(book_with(List.filled(14, i16(0))))
+  tab = open_scene(15)
   width = each(800, 640)
   tab.resize(width, 360)
   expect_on_screen(tab, picture, width, 360)
@@ -25,7 +21,7 @@ test "from 640 by 360 up, every window that's wider than it's tall shows them bo
   set_time_limit(120s)
 
   // The notice of damaged progress pushes the question down.
-  tab = if each(true, false) { open_with(book_with([])) } else { open_with_text("damaged") }
+  tab = if each(true, false) { open_scene(1) } else { open_with_text("damaged") }
   expect_every_wide_window_to_fit(tab)
 }
 
@@ -44,7 +40,7 @@ fn expect_every_wide_window_to_fit(tab: BrowserTab) {
 test "the picture stays put through a scene, and the next opens in full, however far it's scrolled" {
   set_time_limit(120s)
   (width, height) = each((640, 360), (800, 360), (932, 430))
-  tab = open_with(book_with(List.filled(13, i16(0))))
+  tab = open_scene(14)
   tab.resize(width, height)
   frame = tab.bounding_box(picture)
   tab.scroll_by(question, 0.0, 1000.0)
@@ -64,7 +60,7 @@ test "the picture stays put through a scene, and the next opens in full, however
 
 test "the slider isn't left under the bar when the keyboard reaches it" {
   set_time_limit(120s)
-  tab = open_with(book_with(List.filled(4, i16(0))))
+  tab = open_scene(5)
   tab.resize(844, each(390, 470, 560))
   pick_and_watch(tab, 4)
   tab.press("shift+tab")
@@ -90,7 +86,7 @@ test "a trial's scene opens with the whole picture and the question, from the fo
 
 test "a reveal waits for as long as its picture is gone" {
   set_time_limit(120s)
-  tab = open_with(book_with(List.filled(14, i16(0))))
+  tab = open_scene(15)
   tab.click("Stone 4")
   wait(each(0s, 2s))
   tab.fire_event(picture, "contextlost")

@@ -2,10 +2,10 @@
 import json
 import random { Rng }
 import test_tabs { BrowserTab, css, wait }
-import ../counting { are_apart, count_row, counts_in }
-import ../playing {
-  book_with, eight, ground_with, ground_without, mixed_scores, open_with, open_with_text,
-  open_with_trials, play_on, play_trial,
+import ../testing/counting { are_apart, count_row, counts_in }
+import ../testing/playing { open_with, open_with_trials }
+import ../testing/samples {
+  after_one, book_after, eight, ground_with, ground_without, mixed_twice, play_trial,
 }
 import ../trial_log { TrialLog }
 
@@ -22,9 +22,7 @@ fn expect_counts_to_be_clear(tab: BrowserTab) {
 }
 
 test "a result's rows say how many picks lie at each score that's shared" {
-  var log = TrialLog()
-  play_trial(edit log, :ground, ground_with, ground_without)
-  tab = open_with_trials(log)
+  tab = open_with_trials(after_one(:ground, ground_with, ground_without))
   tab.resize(each(1280, 390), 800)
   expect counts_in(tab, 1) == [("×3", 60), ("×4", 100)]
   expect tab.count(css(".station:nth-child(1) .pick[style='left: 95%;']")) == 1
@@ -34,10 +32,7 @@ test "a result's rows say how many picks lie at each score that's shared" {
 }
 
 test "a report's rows count their own ties, with earlier expeditions when those are included" {
-  var book = book_with(mixed_scores)
-  book.set_out_again(book.seed)
-  play_on(edit book, mixed_scores)
-  tab = open_with(book)
+  tab = open_with(mixed_twice())
   expect counts_in(tab, 1) == [("×2", 100)] and tab.count(css(".tie")) == 1
   tab.click("Include 1 earlier expedition")
   expect counts_in(tab, 1) == [("×2", 60), ("×4", 100)]
@@ -64,13 +59,7 @@ test "counts at neighboring scores, and at the scale's ends, can all be read in 
 }
 
 test "close scores can be counted in a result's rows, and its figures are still exact" {
-  var log = TrialLog()
-  play_trial(
-    edit log,
-    :ground,
-    [100, 100, 100, 58, 59, 60, 60, 61],
-    [0, 37, 38, 39, 40, 41, 42, 43],
-  )
+  log = after_one(:ground, [100, 100, 100, 58, 59, 60, 60, 61], [0, 37, 38, 39, 40, 41, 42, 43])
   tab = open_with_trials(log)
   (width, height) = each((320, 568), (390, 800), (1280, 800))
   tab.resize(width, height)
@@ -84,13 +73,7 @@ test "close scores can be counted in a result's rows, and its figures are still 
 
 test "each of a report's rows has three picks to count, and nine with two earlier expeditions" {
   scores: List<i16> = [100, 100, 64, 59, 60, 61, 60, 20, 43, 80, 0, 43, 0, -40, 19]
-  var book = book_with(scores)
-  for _ in 0..2 {
-    book.set_out_again(book.seed)
-    play_on(edit book, scores)
-  }
-
-  tab = open_with(book)
+  tab = open_with(book_after([scores, scores], scores))
   tab.resize(390, 800)
   for picks in [3, 9] {
     for row in 1..=5 { expect count_row(tab, row).size == picks }

@@ -1,33 +1,14 @@
 // What the page says of finished trials.
-import json
 import test_tabs { BrowserTab, css, wait }
-import ../counting { count_row }
-import ../playing {
-  book_with, clear_with, clear_without, eight, ground_with, ground_without, mixed_scores, open_with,
-  open_with_text, open_with_trials, pick_and_watch, play_on, play_trial, saved_trials, steady,
+import ../testing/counting { count_row }
+import ../testing/playing { open_report, open_with, open_with_trials, pick_and_watch, saved_trials }
+import ../testing/samples {
+  after_one, at_last_scene, book_with, clear_with, clear_without, eight, ground_with,
+  ground_without, mixed_twice, play_trial, steady,
 }
 import ../trial_log { TrialLog }
 
 with test_tabs
-
-fn after_one(cue: Cue, with_it: [i16], without_it: [i16]) -> TrialLog {
-  var log = TrialLog()
-  play_trial(edit log, cue, with_it, without_it)
-  log
-}
-
-// Plays all but the last scene, whichever side that's on.
-fn at_last_scene(take before: TrialLog, cue: Cue, with_it: [i16], without_it: [i16]) -> TrialLog {
-  var log = before
-  play_trial(edit log, cue, with_it[..7], without_it[..7])
-  if log.unfinished(cue)?.plan.steps[15].has_cue == true {
-    play_trial(edit log, cue, with_it[..7], without_it)
-  } else {
-    play_trial(edit log, cue, with_it, without_it[..7])
-  }
-
-  log
-}
 
 fn expect_result(tab: BrowserTab, headline: Str, figures: Str) {
   expect tab.texts(css(".eyebrow")) == ["Trial result"]
@@ -92,18 +73,13 @@ test "a trial that's paused in its last reveal is finished by resuming it" {
   expect tab.texts(css("h2")) == ["You lean on the sky"]
 }
 
-fn report_after(take log: TrialLog) -> BrowserTab {
-  log.close()
-  open_with_trials(log)
-}
-
 // What a cue's card says of its trials.
 fn on_card(tab: BrowserTab, cue: Cue) -> List<Text> {
   tab.texts(css(".lessons li:nth-child({Int(cue) + 1}) .tested p"))
 }
 
 test "a cue that a trial bears out takes the headline, and the expedition's figures stay" {
-  tab = report_after(after_one(:highlights, clear_with, clear_without))
+  tab = open_report(after_one(:highlights, clear_with, clear_without))
   expect tab.texts(css("h2")) == ["Your trials show that you lean on the highlights"]
   expect tab.texts(css(".missed h3")) == ["Without the highlights"]
     and tab.count(css(".caveat")) == 0
@@ -124,7 +100,7 @@ test "a cue that a trial bears out takes the headline, and the expedition's figu
 test "a trial that's too soon to tell leaves the headline alone, even with a second nearly done" {
   set_time_limit(120s)
   first = after_one(:ground, ground_with, ground_without)
-  tab = report_after(at_last_scene(first, :ground, ground_with, ground_without))
+  tab = open_report(at_last_scene(first, :ground, ground_with, ground_without))
   expect tab.texts(css("h2")) == ["Too soon to tell which cue you lean on"]
   expect tab.texts(css(".caveat"))
     == ["Losing the ground cost you most, but that could be chance. A trial will help to tell."]
@@ -139,21 +115,12 @@ test "a trial that's too soon to tell leaves the headline alone, even with a sec
   expect tab.has_text(css(".eyebrow"), "Scene 16 of 16") and saved_trials(tab).trials.size == 2
 }
 
-// After two expeditions that together, but not apart, say "You leaned most on the ground".
-fn second_report_after(take log: TrialLog) -> BrowserTab {
-  var book = book_with(mixed_scores)
-  book.set_out_again(book.seed)
-  play_on(edit book, mixed_scores)
-  log.close()
-  open_with_text(json.encode(book), trials: json.encode(log))
-}
-
 test "several cues are named in the cards' order, with or without earlier expeditions" {
   var log = after_one(:ground, ground_with, ground_without)
   play_trial(edit log, :highlights, clear_with, clear_without)
   play_trial(edit log, :sky, eight(85), eight(71))
   play_trial(edit log, :ground, ground_with, ground_without)
-  tab = second_report_after(log)
+  tab = open_report(log, book: mixed_twice())
   if each(false, true) { tab.click("Include 1 earlier expedition") }
   expect tab.texts(css("h2")) == ["Your trials show that you lean on the highlights and the ground"]
   expect tab.texts(css(".missed h3")) == ["Without the highlights", "Without the ground"]
@@ -168,18 +135,13 @@ test "the expeditions' own finding gives way to another cue's trial only if that
     (eight(71), "You leaned most on the ground", "Without the ground"),
     (eight(70), "Your trials show that you lean on the sky", "Without the sky"),
   )
-  tab = second_report_after(after_one(:sky, eight(85), without_it))
+  tab = open_report(after_one(:sky, eight(85), without_it), book: mixed_twice())
   tab.click("Include 1 earlier expedition")
 
   // They're still included after a look at the result.
   tab.click("See the result")
   tab.click("Back to report")
   expect tab.texts(css("h2")) == [headline] and tab.texts(css(".missed h3")) == [marked]
-}
-
-fn report_on(scores: [i16], take log: TrialLog) -> BrowserTab {
-  log.close()
-  open_with_text(json.encode(book_with(scores)), trials: json.encode(log))
 }
 
 // None of these headlines has a line about chance.
@@ -192,7 +154,7 @@ const missing_the_ground = List.filled(12, i16(90)) + List.filled(3, i16(50))
 
 test "a cue keeps the headline until its trial is finished" {
   log = each(TrialLog(), at_last_scene(TrialLog(), :ground, eight(85), eight(71)))
-  tab = report_on(missing_the_ground, log)
+  tab = open_report(log, book: book_with(missing_the_ground))
   expect tab.is_visible("Resume, 15 of 16 picked") == not log.trials.is_empty()
   expect_finding(tab, "You leaned most on the ground", ["Without the ground"])
 }
@@ -209,7 +171,7 @@ test "a finished trial that doesn't bear its cue out overrules the expedition, b
   // Starting to test it again changes nothing.
   var stored = log
   if each(false, true) { play_trial(edit stored, :ground, [100], [0]) }
-  tab = report_on(missing_the_ground, stored)
+  tab = open_report(stored, book: book_with(missing_the_ground))
   expect_finding(tab, "Your trials haven't confirmed that you lean on the ground", [])
   expect on_card(tab, :ground)[1] == verdict
   expect tab.texts(css(".lessons strong"))[3] == "Lost 40 points"
@@ -232,17 +194,17 @@ test "cues that tie leave the headline one at a time, as their trials finish" {
   if count >= 1 { play_trial(edit log, :ground, eight(85), eight(71)) }
   if count >= 2 { play_trial(edit log, :highlights, eight(85), eight(71)) }
   if count >= 3 { play_trial(edit log, :sky, eight(85), eight(70)) }
-  expect_finding(report_on(scores, log), headline, marked)
+  expect_finding(open_report(log, book: book_with(scores)), headline, marked)
 }
 
 test "the cue that cost next most doesn't take an overruled one's place" {
   scores = List.filled(6, i16(100)) + List.filled(6, i16(70)) + List.filled(3, i16(30))
-  tab = report_on(scores, after_one(:ground, eight(85), eight(71)))
+  tab = open_report(after_one(:ground, eight(85), eight(71)), book: book_with(scores))
   expect_finding(tab, "Your trials haven't confirmed that you lean on the ground", [])
 }
 
 test "an expedition that's too soon to tell isn't overruled until an earlier one bears it out" {
-  tab = second_report_after(after_one(:ground, eight(85), eight(71)))
+  tab = open_report(after_one(:ground, eight(85), eight(71)), book: mixed_twice())
   expect tab.texts(css("h2")) == ["Too soon to tell which cue you lean on"]
   expect tab.texts(css(".caveat"))
     == ["Losing the ground cost you most, but that could be chance. A trial will help to tell."]
@@ -254,7 +216,7 @@ test "on a phone, the result and the report open at their headlines, and don't s
   var log = after_one(:ground, ground_with, ground_without)
   for cue in Cue.all { play_trial(edit log, cue, clear_with, clear_without) }
   play_trial(edit log, :ground, clear_with[..5], clear_without[..5])
-  tab = report_after(log)
+  tab = open_report(log)
   (width, height) = each((390, 800), (640, 360), (320, 568))
   tab.resize(width, height)
   for button in [css(".lessons li:last-child button", text: "See the result"), "Back to report"] {
@@ -290,7 +252,7 @@ test "when all four cues tie, all are named and marked" {
 }
 
 test "including an earlier expedition isn't saved, and doesn't outlast a reload" {
-  tab = second_report_after(TrialLog())
+  tab = open_report(TrialLog(), book: mixed_twice())
   saved = tab.stored(:local, "logbook")
   tab.click("Include 1 earlier expedition")
   expect tab.has_text(css(".summary"), "You found 6 of 30 gray stones")

@@ -1,20 +1,21 @@
 // Which stone a pointer picks, and where the tags go. The labels count from 1, so "Stone 7" is
 // stone 6 here.
-import json
 import random
 import test_tabs { css, wait }
 import ../compose { compose }
 import ../itinerary { itinerary }
 import ../plate { Plate }
-import ../playing {
-  book_with, click_at, logged_stone, open_with, pick_and_watch, picture, pin_of, seed,
+import ../testing/looking { picture, pin_of }
+import ../testing/playing {
+  click_at, logged_stone, open_scene, open_with, pick_and_watch, replace_logbook,
 }
+import ../testing/samples { book_at_scene, seed }
 
 with test_tabs
 
 test "a click just inside the gray stone picks it, and not the stone behind it" {
   set_time_limit(120s)
-  tab = open_with(book_with(List.filled(8, i16(0))))
+  tab = open_scene(9)
   click_at(tab, 20.0, 780.0)
   expect logged_stone(tab) is none
   click_at(tab, 492.0, 445.0)
@@ -26,7 +27,7 @@ test "a click just inside the gray stone picks it, and not the stone behind it" 
 
 test "a click near the top of a stone doesn't pick the one above it" {
   set_time_limit(120s)
-  tab = open_with(book_with([0, 0]))
+  tab = open_scene(3)
   click_at(tab, 20.0, 780.0)
   expect logged_stone(tab) is none
   click_at(tab, 561.0, 430.0)
@@ -71,7 +72,7 @@ test "beside any edge, a click or a tap picks what the picture shows there" {
   (scene, width, height, is_finger) =
     each((2, 1700, 896, false), (8, 390, 800, false), (14, 390, 800, true))
   plate = compose(itinerary(seed)[scene], darkroom.width, darkroom.height).draft.plate
-  book = book_with(List.filled(scene, i16(0)))
+  book = book_at_scene(scene + 1)
   tab = open_with(book)
   tab.resize(width, height)
 
@@ -87,16 +88,15 @@ test "beside any edge, a click or a tap picks what the picture shows there" {
 
     expect (x, y, logged_stone(tab)) == (x, y, shown_at(plate, x, y))
 
-    // Losing the pick offers the scene again, and the wait keeps two clicks from counting as a
-    // double.
-    tab.store(:local, "logbook", json.encode(book))
-    wait(1s)
+    // Losing the pick offers the scene again, and the time that it takes keeps two clicks from
+    // counting as a double.
+    replace_logbook(tab, book)
   }
 }
 
 test "the ring goes round the stone that a click would pick" {
   set_time_limit(120s)
-  tab = open_with(book_with(List.filled(8, i16(0))))
+  tab = open_scene(9)
   tab.point_at("Pick a stone", 492.0, 445.0)
   expect tab.attribute(css(".hovered"), "points") == tab.attribute("Stone 7", "points")
   if each(true, false) { tab.point_at("Pick a stone", 20.0, 780.0) } else { tab.hover(css("h2")) }
@@ -105,7 +105,7 @@ test "the ring goes round the stone that a click would pick" {
 
 test "a press that slides off its stone picks nothing" {
   set_time_limit(120s)
-  tab = open_with(book_with(List.filled(8, i16(0))))
+  tab = open_scene(9)
   tab.drag("Stone 7", each("Stone 8", css("h2")))
   expect logged_stone(tab) is none
   tab.click("Stone 8")
@@ -114,7 +114,7 @@ test "a press that slides off its stone picks nothing" {
 
 test "a click that no pointer made picks its button's stone, whatever was pressed before" {
   set_time_limit(120s)
-  tab = open_with(book_with(List.filled(8, i16(0))))
+  tab = open_scene(9)
   if each(true, false) { tab.right_click("Stone 7") } else { click_at(tab, 20.0, 780.0) }
   wait(1s)
   tab.fire_event("Stone 3", "click")
@@ -127,7 +127,7 @@ test "in any window, the tags keep apart, lead to their stones, and cover none o
   // In the first scene the three stones touch, and "Yours: decoy" is the longest name.
   (scene, picked) = each((4, 3), (0, 1), (0, 0))
   draft = compose(itinerary(seed)[scene], darkroom.width, darkroom.height).draft
-  tab = open_with(book_with(List.filled(scene, i16(0))))
+  tab = open_scene(scene + 1)
   pick_and_watch(tab, picked + 1)
   for (width, height) in [(390, 800), (640, 360), (320, 568), (568, 320), (1280, 800)] {
     tab.resize(width, height)
