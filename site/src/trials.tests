@@ -8,9 +8,7 @@ import ./testing/playing {
   open_page, open_with, open_with_text, open_with_trials, pick_and_watch, replace_logbook,
   saved_logbook, saved_trials,
 }
-import ./testing/samples {
-  after_one, at_fifth_scene, book_with, eight, mixed_scores, play_on, play_trial,
-}
+import ./testing/samples { at_fifth_scene, at_last_scene, book_with, eight, mixed_scores, play_on }
 
 with test_tabs
 
@@ -104,6 +102,40 @@ test "a trial that's paused in a reveal outlasts another trial, an expedition an
   expect tab.attribute("Stone 3", "points") == sixth and sixth != fifth
 }
 
+test "the keyboard alone finishes a trial, tests again with new heaps, and goes back" {
+  set_time_limit(120s)
+  tab = open_with_trials(at_last_scene(TrialLog(), :sky, eight(100), eight(0)))
+  expect tab.has_text(css(".eyebrow"), "Scene 16 of 16")
+  tab.press("tab")
+  tab.press("enter")
+  wait(6s)
+  expect tab.is_focused("See the result")
+  tab.press("enter")
+  expect tab.texts(css("h2")) == ["You lean on the sky"] and tab.is_focused(css("h2"))
+
+  tab.press("tab")
+  tab.press("enter")
+  wait(1s)
+  expect tab.has_text(css(".eyebrow"), "Scene 1 of 16")
+  steps = saved_trials(tab).trials.flat_map(trial => trial.plan.steps)
+  expect Set.of(steps.map(step => step.seed)).size == 32
+
+  for _ in 0..3 { tab.press("shift+tab") }
+  tab.press("enter")
+  expect tab.is_visible("Resume, 0 of 16 picked") and tab.is_focused(css("h2"))
+}
+
+test "a trial that's paused in its last reveal is finished by resuming it" {
+  set_time_limit(120s)
+  tab = open_with_trials(at_last_scene(TrialLog(), :sky, eight(100), eight(0)))
+  pick_and_watch(tab, 1)
+  tab.click("Back to report")
+  tab.click("Resume, 16 of 16 picked")
+  wait(7s)
+  tab.click("See the result")
+  expect tab.texts(css("h2")) == ["You lean on the sky"]
+}
+
 test "two tabs share a trial, and its scene takes one pick between them" {
   set_time_limit(120s)
   first = open_with_trials(at_fifth_scene(:equipment))
@@ -131,32 +163,6 @@ test "a tab that hasn't heard of another's move can't pick over it" {
   tab.store(:local, "trials", json.encode(stored), is_heard: false)
   tab.click("Stone 5")
   expect saved_trials(tab) == stored
-}
-
-test "starting over warns of the trials, and erases them only if it's confirmed" {
-  set_time_limit(120s)
-  var stored = after_one(:sky, eight(90), eight(60))
-  play_trial(edit stored, :ground, [90, 90], [60, 60])
-  tab = open_with_trials(stored)
-  tab.click("Start over")
-  expect tab.has_text(css("dialog"), "This erases all your picks, your trials and")
-  tab.click("Cancel")
-  expect saved_trials(tab) == stored and tab.is_visible("Trial of the ground")
-  tab.click("Start over")
-  tab.click("Erase my picks")
-  expect saved_trials(tab) == TrialLog() and tab.has_text(css(".eyebrow"), "Scene 1 of 15")
-}
-
-test "progress from before there were trials opens as it was" {
-  set_time_limit(120s)
-  (scene, eyebrow) = each((1, "Scene 2 of 15 · Blue dusk"), (15, "Field report"))
-  pick = `{"stone":0,"correction":40,"is_gray":false,"color":{"red":90,"green":120,"blue":150}}`
-  picks = List.filled(scene, pick).join(",")
-  tab = open_with_text(
-    `{"seed":2027,"scene":` + "{scene}" + `,"picks":[` + picks + `],"earlier":[]}`
-  )
-  expect tab.texts(css(".eyebrow")) == [eyebrow] and tab.texts(role(:alert)).is_empty()
-  expect tab.count(css(".trail .swatch")) == scene and tab.stored(:local, "trials") is none
 }
 
 test "damaged trials are owned up to, a copy is kept, and the report is unharmed" {

@@ -1,6 +1,8 @@
 // Helpers for the page tests, which read the picture and what's around it off the screen.
 import test_tabs { BrowserTab, TestColor, css }
 
+pub const damage_notice = "Your saved progress couldn't be read, so this is a new expedition."
+
 pub const picture = css(".fieldwork:not([hidden]) canvas")
 
 // The middle of each stone's button, measured from the picture's corner.

@@ -1,4 +1,5 @@
-// Trying other skies after the reveal.
+// What the player is told after the reveal, and trying the slider and other skies. In the first
+// scene, stone 1 is the decoy and stone 6 is gray.
 import test_tabs { BrowserTab, css, wait }
 import ../darkroom
 import ../itinerary { itinerary }
@@ -11,6 +12,71 @@ import ../testing/playing {
 import ../testing/samples { at_fifth_scene, book_at_scene, seed }
 
 with test_tabs
+
+test "a near miss is scored, and set beside the decoy and the answer" {
+  set_time_limit(120s)
+  tab = open_scene(1)
+  spots = stone_spots(tab)
+  pick_and_watch(tab, 4)
+  expect tab.texts(css("h2")) == ["Not far enough"]
+  expect tab.texts(css(".score strong")) == ["68%"]
+  expect tab.attribute(css(".bar"), "style") == "left: 25%; right: 41%;"
+  expect tab.attribute(css(".pick"), "style") == "left: 59%;"
+
+  // On the canvas, the stone does have about a third of the decoy's blue.
+  blues = colors_at(tab, [spots[3], spots[0]]).map(it => (F64(it.b) / F64(it.r)).ln())
+  expect (blues[0] / blues[1]).is_near(0.32, 0.06)
+
+  expect (swatch(tab, 1, 1), swatch(tab, 1, 3)) == ([87, 87, 87], [79, 112, 135])
+  expect (swatch(tab, 3, 1), swatch(tab, 3, 3)) == ([135, 99, 79], [123, 123, 123])
+  expect tab.texts(css(".comparison b")) == ["Decoy", "Yours", "True gray"]
+  expect tab.texts(css(".comparison p"))
+    == ["Saturation 0% → 42%", "Saturation 32% → 17%", "Saturation 42% → 0%"]
+}
+
+test "a pick that goes too far is told so, and its pebble stands at its exact score" {
+  set_time_limit(120s)
+  tab = open_scene(1)
+  pick_and_watch(tab, 3)
+  expect tab.texts(css("h2")) == ["Too far"]
+  expect tab.is_visible("You blamed the light for some color that was really in the stone.")
+  expect tab.texts(css(".score strong")) == ["137%"]
+  expect tab.attribute(css(".pick"), "style") == "left: 93.5%;"
+  expect tab.texts(css(".comparison b"))[1] == "Yours"
+  expect tab.texts(css(".comparison p"))[1] == "Saturation 53% → 18%"
+}
+
+test "after a right answer, the slider brings back the very same picture" {
+  set_time_limit(120s)
+  tab = open_scene(1)
+  spots = stone_spots(tab)
+  before = colors_at(tab, spots)
+  pick_and_watch(tab, 6)
+  expect tab.texts(css("h2")) == ["That's the gray one"]
+  expect tab.texts(css(".score strong")) == ["100%"]
+  expect tab.attribute(css(".pick .swatch"), "style") == "background-color: rgb(123, 123, 123);"
+  expect colors_at(tab, spots) != before
+  tab.type("White light", "0")
+  wait(1s)
+  expect colors_at(tab, spots) == before
+  expect tab.is_visible("Next scene") and not tab.is_visible("Stone 1")
+}
+
+test "the keys move the slider by a step, back to the first picture, and on to the white one" {
+  set_time_limit(120s)
+  room = darkroom.open(itinerary(seed)[0], 20) else panic("no scene")
+  tab = open_scene(1)
+  tab.resize(1700, 896)
+  pick_and_watch(tab, 3)
+  tab.focus("White light")
+  expect tab.value("White light") == "200"
+  for (key, whiteness) in [("left", 195), ("home", 0), ("end", 200)] {
+    tab.press(key)
+    wait(1s)
+    expect tab.value("White light") == "{whiteness}"
+    expect_canvas_to_show(tab, room.picture(whiteness))
+  }
+}
 
 fn skies(tab: BrowserTab) -> List<Text> { tab.texts(css(".skies button")) }
 
@@ -248,32 +314,4 @@ fn expect_named_sky_to_be_described(tab: BrowserTab) {
     } else {
       unseen
     }
-}
-
-test "a pick that goes too far is told so, and its pebble stands at its exact score" {
-  set_time_limit(120s)
-  tab = open_scene(1)
-  pick_and_watch(tab, 3)
-  expect tab.texts(css("h2")) == ["Too far"]
-  expect tab.is_visible("You blamed the light for some color that was really in the stone.")
-  expect tab.texts(css(".score strong")) == ["137%"]
-  expect tab.attribute(css(".pick"), "style") == "left: 93.5%;"
-  expect tab.texts(css(".comparison b"))[1] == "Yours"
-  expect tab.texts(css(".comparison p"))[1] == "Saturation 53% → 18%"
-}
-
-test "the keys move the slider by a step, back to the first picture, and on to the white one" {
-  set_time_limit(120s)
-  room = darkroom.open(itinerary(seed)[0], 20) else panic("no scene")
-  tab = open_scene(1)
-  tab.resize(1700, 896)
-  pick_and_watch(tab, 3)
-  tab.focus("White light")
-  expect tab.value("White light") == "200"
-  for (key, whiteness) in [("left", 195), ("home", 0), ("end", 200)] {
-    tab.press(key)
-    wait(1s)
-    expect tab.value("White light") == "{whiteness}"
-    expect_canvas_to_show(tab, room.picture(whiteness))
-  }
 }

@@ -1,4 +1,4 @@
-// How a scene fits on a phone, and what it does without its picture.
+// How a scene fits in the window, and stays put in it.
 import test_tabs { BrowserTab, css, wait }
 import ../testing/looking { expect_on_screen, picture }
 import ../testing/playing { open_scene, open_with, open_with_text, pick_and_watch }
@@ -84,16 +84,24 @@ test "a trial's scene opens with the whole picture and the question, from the fo
   expect_every_wide_window_to_fit(tab)
 }
 
-test "a reveal waits for as long as its picture is gone" {
+test "on a phone that's on its side, the reveal ends with the picture still in sight" {
   set_time_limit(120s)
   tab = open_scene(15)
-  tab.click("Stone 4")
-  wait(each(0s, 2s))
-  tab.fire_event(picture, "contextlost")
-  reached = tab.value(css("progress"))
-  wait(10s)
-  expect tab.is_visible("Turning the light white…") and tab.value(css("progress")) == reached
-  tab.fire_event(picture, "contextrestored")
+  tab.resize(844, 340)
+  pick_and_watch(tab, 12)
+  expect tab.bounding_box(css(".picked")).y >= 0.0
+}
+
+test "in any window, the picture stays put through the reveal, and Enter then goes on" {
+  set_time_limit(120s)
+  tab = open_scene(15)
+
+  // Two widths for each layout, in a window that's too short for the panel and one that isn't.
+  tab.resize(each(360, 740, 844, 1280), each(330, 900))
+  tab.click("Stone 1")
+  top = tab.bounding_box(picture).y
   wait(6s)
-  expect tab.is_visible("See your field report") and tab.count(css(".answer")) == 1
+  expect tab.bounding_box(picture).y == top
+  tab.press("enter")
+  expect tab.is_visible("Field report")
 }

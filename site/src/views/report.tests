@@ -1,14 +1,113 @@
-// What the page says of finished trials.
-import test_tabs { BrowserTab, css, wait }
+// The report on an expedition, then a trial's result, and then the report once there are trials.
+import test_tabs { BrowserTab, css }
 import ../testing/counting { count_row }
-import ../testing/playing { open_report, open_with, open_with_trials, pick_and_watch, saved_trials }
+import ../testing/playing { open_report, open_with, open_with_trials, saved_trials }
 import ../testing/samples {
-  after_one, at_last_scene, book_with, clear_with, clear_without, eight, ground_with,
-  ground_without, mixed_twice, play_trial, steady,
+  after_one, at_last_scene, book_after, book_with, clear_with, clear_without, eight, ground_with,
+  ground_without, mixed_scores, mixed_twice, play_trial, steady,
 }
 import ../trial_log { TrialLog }
 
 with test_tabs
+
+// None of these headlines has a line about chance.
+fn expect_finding(tab: BrowserTab, headline: Str, marked: List<Text>) {
+  expect tab.texts(css("h2")) == [headline] and tab.texts(css(".missed h3")) == marked
+  expect tab.count(css(".caveat")) == 0
+}
+
+fn expect_too_soon(tab: BrowserTab) {
+  expect tab.texts(css("h2")) == ["Too soon to tell which cue you lean on"]
+  expect tab.texts(css("h2 + .caveat"))
+    == ["Losing the ground cost you most, but that could be chance. A trial will help to tell."]
+  expect tab.count(css(".missed")) == 0
+}
+
+test "the report gives each station's average, and what each cue's loss cost" {
+  tab = open_with(book_with(mixed_scores))
+  expect tab.texts(css(".summary"))
+    == ["You found 3 of 15 gray stones. On average, your eyes corrected 51% of the light's color."]
+  expect tab.texts(css(".station strong")) == ["88%", "93%", "41%", "41%", "-7%"]
+
+  // On foot, the picks were 0, 40 and 61 points from gray, against 0, 0 and 36 at camp.
+  expect tab.texts(css(".lessons strong"))
+    == ["Lost 22 points", "Lost 25 points", "No change", "Lost 48 points"]
+  expect tab.attribute(css(".station:nth-child(5) .bar"), "style") == "left: 21.5%; right: 75%;"
+  expect count_row(tab, 1) == [60, 100, 100]
+  last_pebble = css(".trail li:last-child .swatch:last-child")
+  expect tab.attribute(last_pebble, "style") == "background-color: rgb(14, 120, 150);"
+  expect tab.count(css("[role=switch]")) == 0
+  tab.resize(360, 800)
+  expect not tab.overflows_horizontally(css("html"))
+}
+
+test "a loss and a gain of one point are worded so, and each station lists its cues" {
+  tab = open_with(book_with(steady([100, 99, 100, 100, 100])))
+  expect tab.texts(css(".lessons strong"))
+    == ["Lost 1 point", "Gained 1 point", "No change", "No change"]
+  expect_finding(tab, "You didn't lean on any one cue", [])
+  expect tab.texts(css(".station small")) == [
+    "equipment, highlights, sky, ground",
+    "highlights, sky, ground",
+    "sky, ground",
+    "ground",
+    "only the stones",
+  ]
+}
+
+test "coming back from too far to gray is a gain, though the average falls" {
+  tab = open_with(book_with(List.filled(3, i16(140)) + List.filled(12, i16(100))))
+  expect tab.texts(css(".station strong"))[..2] == ["140%", "100%"]
+  expect tab.texts(css(".lessons strong"))[0] == "Gained 40 points"
+  expect tab.count(css(".missed")) == 0
+}
+
+test "a loss that's lost in the scatter isn't reported as a finding" {
+  tab = open_with(book_with(mixed_scores))
+  expect_too_soon(tab)
+  expect tab.has_text(css("footer"), "Scattered picks need a bigger loss to count.")
+}
+
+test "when all four cues tie, all are named and marked" {
+  tab = open_with(book_with(steady([100, 80, 60, 40, 20])))
+  expect tab.texts(css(".lessons strong")) == List.filled(4, "Lost 20 points")
+  expect_finding(
+    tab,
+    "You leaned most on the equipment and the highlights and the sky and the ground",
+    ["Without the equipment", "Without the highlights", "Without the sky", "Without the ground"],
+  )
+}
+
+test "an earlier expedition can be pooled with this one" {
+  tab = open_with(book_after([List.filled(15, i16(100))], mixed_scores))
+  expect every row in 1..=5 { count_row(tab, row).size == 3 }
+  tab.click("Include 1 earlier expedition")
+  expect tab.has_text(css(".summary"), "found 18 of 30")
+  expect every row in 1..=5 { count_row(tab, row).size == 6 }
+  expect tab.texts(css(".station strong")) == ["94%", "97%", "71%", "71%", "47%"]
+}
+
+test "the same loss is a finding once an earlier expedition bears it out" {
+  tab = open_with(mixed_twice())
+  costs = tab.texts(css(".lessons strong"))
+  tab.click("Include 1 earlier expedition")
+  expect tab.texts(css(".lessons strong")) == costs
+  expect tab.texts(css("h2")) == ["You leaned most on the ground"]
+  expect tab.texts(css(".missed h3")) == ["Without the ground"] and tab.count(css(".caveat")) == 0
+  tab.click("Include 1 earlier expedition")
+  expect_too_soon(tab)
+}
+
+test "including an earlier expedition isn't saved, and doesn't outlast a reload" {
+  tab = open_report(TrialLog(), book: mixed_twice())
+  saved = tab.stored(:local, "logbook")
+  tab.click("Include 1 earlier expedition")
+  expect tab.has_text(css(".summary"), "You found 6 of 30 gray stones")
+  expect tab.is_checked(css("[role=switch]")) and tab.stored(:local, "logbook") == saved
+  tab.reload()
+  expect not tab.is_checked(css("[role=switch]"))
+  expect tab.has_text(css(".summary"), "You found 3 of 15 gray stones")
+}
 
 fn expect_result(tab: BrowserTab, headline: Str, figures: Str) {
   expect tab.texts(css(".eyebrow")) == ["Trial result"]
@@ -37,40 +136,6 @@ test "a second trial is counted with the first" {
   expect tab.texts(css(".summary"))
     == ["This counts 2 finished trials, with 16 picks on each side."]
   expect count_row(tab, 1).size == 16 and count_row(tab, 2).size == 16
-}
-
-test "the keyboard alone finishes a trial, tests again with new heaps, and goes back" {
-  set_time_limit(120s)
-  tab = open_with_trials(at_last_scene(TrialLog(), :sky, eight(100), eight(0)))
-  expect tab.has_text(css(".eyebrow"), "Scene 16 of 16")
-  tab.press("tab")
-  tab.press("enter")
-  wait(6s)
-  expect tab.is_focused("See the result")
-  tab.press("enter")
-  expect tab.texts(css("h2")) == ["You lean on the sky"] and tab.is_focused(css("h2"))
-
-  tab.press("tab")
-  tab.press("enter")
-  wait(1s)
-  expect tab.has_text(css(".eyebrow"), "Scene 1 of 16")
-  steps = saved_trials(tab).trials.flat_map(trial => trial.plan.steps)
-  expect Set.of(steps.map(step => step.seed)).size == 32
-
-  for _ in 0..3 { tab.press("shift+tab") }
-  tab.press("enter")
-  expect tab.is_visible("Resume, 0 of 16 picked") and tab.is_focused(css("h2"))
-}
-
-test "a trial that's paused in its last reveal is finished by resuming it" {
-  set_time_limit(120s)
-  tab = open_with_trials(at_last_scene(TrialLog(), :sky, eight(100), eight(0)))
-  pick_and_watch(tab, 1)
-  tab.click("Back to report")
-  tab.click("Resume, 16 of 16 picked")
-  wait(7s)
-  tab.click("See the result")
-  expect tab.texts(css("h2")) == ["You lean on the sky"]
 }
 
 // What a cue's card says of its trials.
@@ -142,12 +207,6 @@ test "the expeditions' own finding gives way to another cue's trial only if that
   tab.click("See the result")
   tab.click("Back to report")
   expect tab.texts(css("h2")) == [headline] and tab.texts(css(".missed h3")) == [marked]
-}
-
-// None of these headlines has a line about chance.
-fn expect_finding(tab: BrowserTab, headline: Str, marked: List<Text>) {
-  expect tab.texts(css("h2")) == [headline] and tab.texts(css(".missed h3")) == marked
-  expect tab.count(css(".caveat")) == 0
 }
 
 const missing_the_ground = List.filled(12, i16(90)) + List.filled(3, i16(50))
@@ -225,39 +284,4 @@ test "on a phone, the result and the report open at their headlines, and don't s
     expect 0.0 <= headline.y and headline.y + headline.height <= F64(height)
     expect not tab.overflows_horizontally(css("html"))
   }
-}
-
-test "a loss and a gain of one point are worded so, and each station lists its cues" {
-  tab = open_with(book_with(steady([100, 99, 100, 100, 100])))
-  expect tab.texts(css(".lessons strong"))
-    == ["Lost 1 point", "Gained 1 point", "No change", "No change"]
-  expect_finding(tab, "You didn't lean on any one cue", [])
-  expect tab.texts(css(".station small")) == [
-    "equipment, highlights, sky, ground",
-    "highlights, sky, ground",
-    "sky, ground",
-    "ground",
-    "only the stones",
-  ]
-}
-
-test "when all four cues tie, all are named and marked" {
-  tab = open_with(book_with(steady([100, 80, 60, 40, 20])))
-  expect tab.texts(css(".lessons strong")) == List.filled(4, "Lost 20 points")
-  expect_finding(
-    tab,
-    "You leaned most on the equipment and the highlights and the sky and the ground",
-    ["Without the equipment", "Without the highlights", "Without the sky", "Without the ground"],
-  )
-}
-
-test "including an earlier expedition isn't saved, and doesn't outlast a reload" {
-  tab = open_report(TrialLog(), book: mixed_twice())
-  saved = tab.stored(:local, "logbook")
-  tab.click("Include 1 earlier expedition")
-  expect tab.has_text(css(".summary"), "You found 6 of 30 gray stones")
-  expect tab.is_checked(css("[role=switch]")) and tab.stored(:local, "logbook") == saved
-  tab.reload()
-  expect not tab.is_checked(css("[role=switch]"))
-  expect tab.has_text(css(".summary"), "You found 3 of 15 gray stones")
 }

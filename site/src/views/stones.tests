@@ -4,12 +4,13 @@ import random
 import test_tabs { css, wait }
 import ../compose { compose }
 import ../itinerary { itinerary }
+import ../logbook { Logbook }
 import ../plate { Plate }
 import ../testing/looking { picture, pin_of }
 import ../testing/playing {
   click_at, logged_stone, open_scene, open_with, pick_and_watch, replace_logbook,
 }
-import ../testing/samples { book_at_scene, seed }
+import ../testing/samples { book_at_scene, play_on, seed }
 
 with test_tabs
 
@@ -158,4 +159,43 @@ test "in any window, the tags keep apart, lead to their stones, and cover none o
       }
     }
   }
+}
+
+test "each tag leads to the stone that it names, and only neutral paint counts as found" {
+  set_time_limit(120s)
+  draft = compose(itinerary(seed)[14], darkroom.width, darkroom.height).draft
+  gray = draft.paints.find_where(paint => paint.is_neutral()) else panic("no stone is gray")
+  other = [0, 1, 2].first_where(it => it != gray and it != draft.decoy) else panic("no other stone")
+  (picked, tags, found): (Int, List<(Text, Int)>, Int) = each(
+    (gray, [("Yours: gray", gray), ("Decoy", draft.decoy)], 1),
+    (draft.decoy, [("True gray", gray), ("Yours: decoy", draft.decoy)], 0),
+    (other, [("True gray", gray), ("Decoy", draft.decoy), ("Yours", other)], 0),
+  )
+
+  tab = open_scene(15)
+  pick_and_watch(tab, picked + 1)
+  expect tab.count(css(".tag")) == tags.size
+  for (name, stone) in tags {
+    (x, y) = pin_of(tab, name)
+    expect draft.plate.samples[y * 1200 + x].surface == stone
+  }
+
+  expect tab.is_visible("That's the gray one") == (picked == gray)
+  expect tab.is_visible("That's the decoy") == (picked == draft.decoy)
+  tab.click("See your field report")
+  expect tab.has_text(css(".summary"), "You found {found} of 15 gray stones.")
+}
+
+test "a tag's pin doesn't slip onto the stone in front of its own" {
+  set_time_limit(120s)
+
+  // In this heap, the decoy hides the foot of the gray stone.
+  var book = Logbook(270)
+  play_on(edit book, List.filled(14, i16(0)))
+  draft = compose(itinerary(book.seed)[14], darkroom.width, darkroom.height).draft
+  tab = open_with(book)
+  tab.resize(each(390, 1700), 896)
+  pick_and_watch(tab, 4)
+  (x, y) = pin_of(tab, tab.texts(css(".tag.gray"))[0])
+  expect draft.plate.samples[y * 1200 + x].surface == draft.answer
 }
