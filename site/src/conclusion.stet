@@ -1,9 +1,9 @@
 // What the report makes of the expedition and the trials together. A trial is the better evidence,
 // so it has the headline whenever it shows something, and has the last word on its own cue.
-import ./findings { caveat, headline, leaned_most_on, most_missed, names }
+import ./findings { caveat, headline, headline_naming, leaned_on }
 import ./logbook { Pick }
 import ./outcome { outcome_of }
-import ./station { Cue }
+import ./station { Cue, cues_in_words }
 import ./trial { Trial }
 
 // `marked` has the cues whose cards stand out.
@@ -25,19 +25,20 @@ pub fn conclude(picks: [Pick], trials: [Trial]) -> Conclusion {
       == if is_by_trials {
         is_shown_by(cue, trials)
       } else {
-        most_missed(picks).has(cue) and not has_finished_trial(cue, trials)
+        leaned_on(picks).has(cue) and not has_finished_trial(cue, trials)
       }
   }
 
   claim if is_by_trials {
     result.caveat is none
-  } else if most_missed(picks).is_empty() {
+  } else if leaned_on(picks).is_empty() {
     result.headline == headline(picks) and result.caveat == caveat(picks)
   } else if result.marked.is_empty() {
-    result.headline == "Your trials haven't confirmed that you lean on {names(most_missed(picks))}"
+    result.headline
+        == "Your trials haven't confirmed that you lean on {cues_in_words(leaned_on(picks))}"
       and result.caveat is none
   } else {
-    result.headline == "You leaned most on {names(result.marked)}" and result.caveat is none
+    result.headline == "You leaned most on {cues_in_words(result.marked)}" and result.caveat is none
   }
 
   // No card is ever marked above a trial's result that doesn't bear it out.
@@ -48,23 +49,26 @@ pub fn conclude(picks: [Pick], trials: [Trial]) -> Conclusion {
   shown = Cue.all.filter(cue => outcome_of(cue, trials)?.is_leaned_on() == true)
   if not shown.is_empty() {
     return Conclusion {
-      headline: "Your trials show that you lean on {names(shown)}",
+      headline: "Your trials show that you lean on {cues_in_words(shown)}",
       caveat: none,
       marked: shown,
     }
   }
 
-  missed = most_missed(picks)
-  untried = missed.filter(cue => not trials.any(it => it.cue == cue and it.is_finished()))
-  if untried == missed {
-    Conclusion { headline: headline(picks), caveat: caveat(picks), marked: missed }
-  } else if untried.is_empty() {
+  found = leaned_on(picks)
+  if found.is_empty() {
+    return Conclusion { headline: headline(picks), caveat: caveat(picks), marked: [] }
+  }
+
+  // No trial shows a lean, so any that's finished overrules what the expedition found of its cue.
+  standing = found.filter(cue => not trials.any(it => it.cue == cue and it.is_finished()))
+  if standing.is_empty() {
     Conclusion {
-      headline: "Your trials haven't confirmed that you lean on {names(missed)}",
+      headline: "Your trials haven't confirmed that you lean on {cues_in_words(found)}",
       caveat: none,
       marked: [],
     }
   } else {
-    Conclusion { headline: leaned_most_on(untried), caveat: none, marked: untried }
+    Conclusion { headline: headline_naming(standing), caveat: none, marked: standing }
   }
 }

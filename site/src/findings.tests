@@ -1,21 +1,16 @@
 import random
+import ./costs { average }
 import ./testing/samples { book_with, mixed_scores, steady }
 
 fn steady_picks(scores: [i16]) -> List<Pick> { book_with(steady(scores)).picks }
 
-test "an average is rounded to the nearest percent, on either side of zero" {
-  expect average(book_with([100, 100, 0]).picks) == 67
-  expect average(book_with([-40, 0, 0]).picks) == -13
-  expect average(book_with([-40, -40, 0]).picks) == -27
-}
-
-test "each drop is put down to the cue that had just gone" {
+test "each cost is put down to the cue that had just gone" {
   picks = steady_picks([100, 90, 50, 55, 30])
-  expect Cue.all.map(cue => drop_without(cue, picks)) == [10, 40, -5, 25]
+  expect Cue.all.map(cue => cost_of_losing(cue, picks)) == [10, 40, -5, 25]
   expect headline(picks) == "You leaned most on the highlights"
 }
 
-test "a tie names both cues, and a small drop or a rise names none" {
+test "a tie names both cues, and a small cost or a gain names none" {
   expect headline(steady_picks([100, 85, 85, 70, 70]))
     == "You leaned most on the equipment and the sky"
   expect headline(steady_picks([60, 46, 100, 100, 100])) == "You didn't lean on any one cue"
@@ -47,7 +42,9 @@ test "the margin of chance shrinks with a second expedition" {
 test "a cost that equals the margin counts, and one that's a hair under it doesn't" {
   start = List.filled(6, i16(100)) + [85, 75, 65, 100, 75, 50]
   (level, under) = (book_with(start + [80, 75, 70]).picks, book_with(start + [81, 75, 69]).picks)
-  expect [level, under].all(picks => Cue.all.map(cue => drop_without(cue, picks)) == [0, 25, 0, 0])
+  expect [level, under].all(
+    picks => Cue.all.map(cue => cost_of_losing(cue, picks)) == [0, 25, 0, 0]
+  )
   expect headline(level) == "You leaned most on the highlights" and caveat(level) is none
   expect headline(under) == "Too soon to tell which cue you lean on"
 }

@@ -1,6 +1,6 @@
 // What a cue's finished trials say about it.
-import ./findings {
-  describe, drop_between, is_drop, least_telling_drop, scatter, squared_differences,
+import ./costs {
+  cost_between, cost_in_words, is_cost, least_telling_cost, scatter, squared_differences,
 }
 import ./logbook { Pick }
 import ./station { Cue }
@@ -15,7 +15,7 @@ pub type Outcome {
   pub readonly cost: Int,
   pub readonly margin: Int,
 }
-  claim is_drop(@cost, @had, @lacked)
+  claim is_cost(@cost, @had, @lacked)
   // The margin is rounded up to a whole point.
   claim reaches_margin(@margin, @had, @lacked) and not reaches_margin(@margin - 1, @had, @lacked)
 
@@ -36,7 +36,7 @@ pub fn outcome_of(cue: Cue, trials: [Trial]) -> Outcome? {
   if finished.is_empty() { return none }
   had = finished.flat_map(trial => trial.side(true))
   lacked = finished.flat_map(trial => trial.side(false))
-  (cost, margin) = (drop_between(had, lacked), margin_of(had, lacked))
+  (cost, margin) = (cost_between(had, lacked), margin_of(had, lacked))
   Outcome { cue, trial_count: finished.size, had, lacked, cost, margin }
 }
 
@@ -64,7 +64,7 @@ pub fn Outcome.is_leaned_on(self) -> Bool {
   claim if result { reaches_margin(@cost, @had, @lacked) }
 
   proof if @cost >= @margin { squares_grow(@margin, @cost, @had.size) }
-  @cost >= least_telling_drop and @cost >= @margin
+  @cost >= least_telling_cost and @cost >= @margin
 }
 
 // If some number of points reaches the margin, so does any greater one.
@@ -83,11 +83,11 @@ pub fn Outcome.headline(self) -> Text {
 
   if @is_leaned_on() {
     "You lean on {@cue.phrase()}"
-  } else if @cost >= least_telling_drop {
+  } else if @cost >= least_telling_cost {
     "Too soon to tell whether you lean on {@cue.phrase()}"
   } else {
     "No sign that you lean on {@cue.phrase()}"
   }
 }
 
-pub fn Outcome.figures(self) -> Text { "{describe(@cost)}, give or take {@margin}" }
+pub fn Outcome.figures(self) -> Text { "{cost_in_words(@cost)}, give or take {@margin}" }

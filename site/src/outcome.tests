@@ -1,4 +1,4 @@
-import ./findings { average }
+import ./costs { average }
 import ./testing/samples {
   after_one, clear_with, clear_without, eight, ground_with, ground_without, play_trial,
 }

@@ -13,6 +13,9 @@ pub Cue is Json
 // How it's named in a sentence.
 pub fn Cue.phrase(self) -> Text { "the {@title.lower_ascii()}" }
 
+// Such as "the sky and the ground".
+pub fn cues_in_words(cues: [Cue]) -> Text { cues.map(cue => cue.phrase()).join(" and ") }
+
 pub table Station | title: Str    | story: Str {
   camp            | "Base camp"   | "Your white sample case and your color chart are right beside the heap."
   traverse        | "On foot"     | "You've left your equipment at camp. Nothing out here has a color you know."

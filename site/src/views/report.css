@@ -20,7 +20,7 @@ li p { color: var(--faint); font-size: 0.82rem; }
 .testing { display: grid; gap: 0.4rem; margin-top: auto; padding-top: 0.4rem; }
 .tested { display: grid; gap: 0.2rem; padding-block: 0.7rem 0.3rem; border-top: 1px solid var(--line); }
 .tested .verdict { color: var(--ink); font-size: 1rem; line-height: 1.25; }
-.missed { border-color: var(--ink); background: #181818; }
+.marked { border-color: var(--ink); background: #181818; }
 
 footer { display: flex; flex-wrap: wrap; gap: 1rem 3rem; align-items: center; }
 footer p { flex: 1 20rem; }

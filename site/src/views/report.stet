@@ -1,7 +1,8 @@
 // The end of an expedition, and of a trial.
 import ../conclusion { conclude }
+import ../costs { average, cost_in_words }
 import ../expedition
-import ../findings { average, describe, drop_without, picks_at }
+import ../findings { cost_of_losing, picks_at }
 import ../itinerary { scene_count }
 import ../logbook { Logbook, Pick }
 import ../outcome { Outcome, outcome_of }
@@ -40,7 +41,7 @@ pub view Report(book: Logbook, edit is_pooled: Bool) {
     </div>
     <ul class="lessons">
       for cue in Cue.all {
-        <Card cue={cue} drop={drop_without(cue, @picks)} is_marked={@conclusion.marked.has(cue)}/>
+        <Card cue={cue} cost={cost_of_losing(cue, @picks)} is_marked={@conclusion.marked.has(cue)}/>
       }
     </ul>
     <footer>
@@ -56,13 +57,13 @@ pub view Report(book: Logbook, edit is_pooled: Bool) {
   </article>
 }
 
-view Card(cue: Cue, drop: Int, is_marked: Bool) {
+view Card(cue: Cue, cost: Int, is_marked: Bool) {
   live outcome = outcome_of(cue, trials.log.trials)
   heading: HtmlName = "without-{cue.name}"
 
-  <li class.missed={is_marked}>
+  <li class.marked={is_marked}>
     <h3 id={heading}>"Without {cue.phrase()}"</h3>
-    <strong>{describe(drop)}</strong>
+    <strong>{cost_in_words(cost)}</strong>
     <p>{cue.explanation}</p>
     <div class="testing">
       if @outcome is some(outcome) {

@@ -12,7 +12,7 @@ with test_tabs
 
 // None of these headlines has a line about chance.
 fn expect_finding(tab: BrowserTab, headline: Str, marked: List<Text>) {
-  expect tab.texts(css("h2")) == [headline] and tab.texts(css(".missed h3")) == marked
+  expect tab.texts(css("h2")) == [headline] and tab.texts(css(".marked h3")) == marked
   expect tab.count(css(".caveat")) == 0
 }
 
@@ -20,7 +20,7 @@ fn expect_too_soon(tab: BrowserTab) {
   expect tab.texts(css("h2")) == ["Too soon to tell which cue you lean on"]
   expect tab.texts(css("h2 + .caveat"))
     == ["Losing the ground cost you most, but that could be chance. A trial will help to tell."]
-  expect tab.count(css(".missed")) == 0
+  expect tab.count(css(".marked")) == 0
 }
 
 test "the report gives each station's average, and what each cue's loss cost" {
@@ -59,7 +59,7 @@ test "coming back from too far to gray is a gain, though the average falls" {
   tab = open_with(book_with(List.filled(3, i16(140)) + List.filled(12, i16(100))))
   expect tab.texts(css(".station strong"))[..2] == ["140%", "100%"]
   expect tab.texts(css(".lessons strong"))[0] == "Gained 40 points"
-  expect tab.count(css(".missed")) == 0
+  expect tab.count(css(".marked")) == 0
 }
 
 test "a loss that's lost in the scatter isn't reported as a finding" {
@@ -93,7 +93,7 @@ test "the same loss is a finding once an earlier expedition bears it out" {
   tab.click("Include 1 earlier expedition")
   expect tab.texts(css(".lessons strong")) == costs
   expect tab.texts(css("h2")) == ["You leaned most on the ground"]
-  expect tab.texts(css(".missed h3")) == ["Without the ground"] and tab.count(css(".caveat")) == 0
+  expect tab.texts(css(".marked h3")) == ["Without the ground"] and tab.count(css(".caveat")) == 0
   tab.click("Include 1 earlier expedition")
   expect_too_soon(tab)
 }
@@ -146,7 +146,7 @@ fn on_card(tab: BrowserTab, cue: Cue) -> List<Text> {
 test "a cue that a trial bears out takes the headline, and the expedition's figures stay" {
   tab = open_report(after_one(:highlights, clear_with, clear_without))
   expect tab.texts(css("h2")) == ["Your trials show that you lean on the highlights"]
-  expect tab.texts(css(".missed h3")) == ["Without the highlights"]
+  expect tab.texts(css(".marked h3")) == ["Without the highlights"]
     and tab.count(css(".caveat")) == 0
   expect on_card(tab, :highlights)
     == ["From 1 trial", "You lean on the highlights", "Lost 30 points, give or take 11"]
@@ -171,7 +171,7 @@ test "a trial that's too soon to tell leaves the headline alone, even with a sec
     == ["Losing the ground cost you most, but that could be chance. A trial will help to tell."]
   too_soon = "Too soon to tell whether you lean on the ground"
   expect on_card(tab, :ground) == ["From 1 trial", too_soon, "Lost 20 points, give or take 21"]
-  expect tab.count(css(".missed")) == 0
+  expect tab.count(css(".marked")) == 0
 
   // Its result can't start a second unfinished trial.
   tab.click("See the result")
@@ -188,7 +188,7 @@ test "several cues are named in the cards' order, with or without earlier expedi
   tab = open_report(log, book: mixed_twice())
   if each(false, true) { tab.click("Include 1 earlier expedition") }
   expect tab.texts(css("h2")) == ["Your trials show that you lean on the highlights and the ground"]
-  expect tab.texts(css(".missed h3")) == ["Without the highlights", "Without the ground"]
+  expect tab.texts(css(".marked h3")) == ["Without the highlights", "Without the ground"]
   expect on_card(tab, :ground)
     == ["From 2 trials", "You lean on the ground", "Lost 20 points, give or take 14"]
   expect on_card(tab, :sky)
@@ -206,7 +206,7 @@ test "the expeditions' own finding gives way to another cue's trial only if that
   // They're still included after a look at the result.
   tab.click("See the result")
   tab.click("Back to report")
-  expect tab.texts(css("h2")) == [headline] and tab.texts(css(".missed h3")) == [marked]
+  expect tab.texts(css("h2")) == [headline] and tab.texts(css(".marked h3")) == [marked]
 }
 
 const missing_the_ground = List.filled(12, i16(90)) + List.filled(3, i16(50))
