@@ -2,7 +2,7 @@
 // Checks that nothing scrolls sideways or is cut off when the browser's text is larger. A page test
 // can't change that setting.
 import assert from "node:assert/strict";
-import { bookAt, scored, withTab } from "./chromium.mjs";
+import { bookAt, scored, withGame } from "./game.mjs";
 
 // Some phones, and the narrowest window of each layout, both short and tall. The layouts change at
 // widths that grow with the text.
@@ -51,7 +51,7 @@ function finished(trial, withCue, withoutCue) {
   return { ...trial, scene: 16, picks: trial.plan.steps.map((step) => scored(sides[Number(step.has_cue)].pop())) };
 }
 
-await withTab(async (tab) => {
+await withGame(async ({ game, tab, site }) => {
   const failures = [];
 
   async function expectFit(screen, rows) {
@@ -68,50 +68,50 @@ await withTab(async (tab) => {
     }
   }
 
-  await tab.goToScene(4);
+  await game.goToScene(4);
   await expectFit("scene 5");
   await tab.pressButton("Stone 4");
-  await tab.waitForReveal();
+  await game.waitForReveal();
   await expectFit("scene 5 after the reveal");
 
   // This scene has the longest words for its cues and its button.
-  await tab.goToScene(14);
+  await game.goToScene(14);
   await expectFit("scene 15");
   await tab.pressButton("Stone 1");
-  await tab.waitFor(() => document.querySelector(".onward") !== null);
+  await tab.waitForElement(".onward");
   await expectFit("scene 15 after the reveal");
 
-  tab.missing = /\.wasm$/;
-  await tab.visit();
-  await tab.waitFor(() => document.querySelector(".notice button") !== null);
+  site.missing = /\.wasm$/;
+  await game.open();
+  await tab.waitForElement(".notice button");
   await expectFit("a scene that won't load");
-  tab.missing = undefined;
+  site.missing = undefined;
 
-  await tab.openWith({ logbook: bookAt(15) });
+  await game.openWith({ logbook: bookAt(15) });
   await expectFit("the report", [3, 3, 3, 3, 3]);
   for (const [opener, closer] of [["How it works", "Back to the field"], ["Start over", "Cancel"]]) {
     await tab.pressButton(opener);
-    await tab.waitFor(() => document.querySelector("dialog[open]") !== null);
+    await tab.waitForElement("dialog[open]");
     await expectFit(opener);
     await tab.pressButton(closer);
   }
 
   await tab.pressButton("Test the ground");
-  await tab.waitForStones();
+  await game.waitForStones();
   await expectFit("a trial's scene");
 
-  const [trial] = await tab.run(() => JSON.parse(localStorage.trials).trials);
+  const [trial] = (await game.savedTrials()).trials;
   const close = finished(trial, [100, 100, 100, 58, 59, 60, 60, 61], [0, 37, 38, 39, 40, 41, 42, 43]);
-  await tab.openWith({ logbook: bookAt(15), trials: { trials: [close], open: 0 } });
+  await game.openWith({ logbook: bookAt(15), trials: { trials: [close], open: 0 } });
   await expectFit("a result", [8, 8]);
 
   // These counts are long, at neighboring scores and at the scale's ends.
   const crowded = finished({ ...trial, cue: "highlights" }, [-45, -30, 50, 60, 70, 80, 140, 145], Array(8).fill(145));
   const earlier = Array(13 * 15).fill(scored(-45));
-  await tab.openWith({ logbook: { ...bookAt(15), earlier }, trials: { trials: Array(13).fill(crowded), open: 0 } });
+  await game.openWith({ logbook: { ...bookAt(15), earlier }, trials: { trials: Array(13).fill(crowded), open: 0 } });
   await expectFit("a crowded result", [104, 104]);
   await tab.pressButton("Test it again");
-  await tab.waitForStones();
+  await game.waitForStones();
   await expectFit("a trial with a long name");
   await tab.pressButton("Back to report");
   await tab.run(() => document.querySelector("[role=switch]").click());

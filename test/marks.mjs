@@ -2,18 +2,11 @@
 // Checks in screenshots that the mark on a stone can be seen. A page test can read the canvas, but
 // not what's drawn over it.
 import assert from "node:assert/strict";
-import { withTab } from "./chromium.mjs";
+import { withGame } from "./game.mjs";
 
 // Looks outward from the middle of an element. Gives the share of directions that cross a black line
 // which wasn't there before, and which has something lit on its far side to stand out from.
-async function shareMarked(selector, ...screenshots) {
-  const [before, after] = await Promise.all(screenshots.map(async (base64) => {
-    const image = await createImageBitmap(new Blob([Uint8Array.from(atob(base64), (it) => it.charCodeAt(0))]));
-    const pen = new OffscreenCanvas(image.width, image.height).getContext("2d", { willReadFrequently: true });
-    pen.drawImage(image, 0, 0);
-    return ([x, y]) => Math.max(...pen.getImageData(x, y, 1, 1).data.slice(0, 3));
-  }));
-
+function shareMarked(before, after, selector) {
   const box = document.querySelector(selector).getBoundingClientRect();
   const angles = Array.from({ length: 24 }, (_, i) => (i * Math.PI) / 12);
   const marked = angles.filter((angle) => {
@@ -21,16 +14,16 @@ async function shareMarked(selector, ...screenshots) {
       box.x + box.width / 2 + step * Math.cos(angle),
       box.y + box.height / 2 + step * Math.sin(angle),
     ]);
-    const line = ray.findIndex((point) => before(point) > 30 && after(point) < 10);
-    return line >= 0 && ray.slice(line, line + 10).some((point) => after(point) > 30);
+    const line = ray.findIndex((point) => before.brightness(...point) > 30 && after.brightness(...point) < 10);
+    return line >= 0 && ray.slice(line, line + 10).some((point) => after.brightness(...point) > 30);
   });
 
   return marked.length / angles.length;
 }
 
-await withTab(async (tab) => {
+await withGame(async ({ game, tab }) => {
   async function expectMark(selector, unmarked, what) {
-    const share = await tab.run(shareMarked, selector, unmarked, await tab.screenshot());
+    const share = await tab.runOnScreenshots(shareMarked, [unmarked, await tab.screenshot()], selector);
     assert.ok(share >= 0.75, `${what}: only ${Math.round(share * 100)}% of its mark can be seen`);
   }
 
@@ -38,15 +31,15 @@ await withTab(async (tab) => {
 
   // Each station has a different ground behind its stones.
   for (const scene of [0, 3, 6, 9, 12]) {
-    await tab.goToScene(scene);
+    await game.goToScene(scene);
     const unmarked = await tab.screenshot();
     for (let stone = 1; stone <= 12; stone++) {
-      await tab.press("Tab", 9);
+      await tab.press("Tab");
       await expectMark(":focus", unmarked, `scene ${scene + 1}, with the focus on stone ${stone}`);
     }
 
-    await tab.press("Enter", 13);
-    await tab.waitFor(() => document.querySelector(".picked") !== null);
+    await tab.press("Enter");
+    await tab.waitForElement(".picked");
     await expectMark(".picked", unmarked, `scene ${scene + 1}, with stone 12 picked`);
   }
 });

@@ -2,23 +2,18 @@
 // Checks in screenshots that nothing shows from behind "Next scene", and that it hides nothing for
 // good. A page test can say where things are, but not what covers them.
 import assert from "node:assert/strict";
-import { withTab } from "./chromium.mjs";
+import { withGame } from "./game.mjs";
 
 // Counts the pixels beside and below the button that aren't the page's own black. It leaves out the
 // button's focus ring.
-async function scraps(base64) {
-  const image = await createImageBitmap(new Blob([Uint8Array.from(atob(base64), (it) => it.charCodeAt(0))]));
-  const pen = new OffscreenCanvas(image.width, image.height).getContext("2d");
-  pen.drawImage(image, 0, 0);
-  const { data } = pen.getImageData(0, 0, image.width, image.height);
-
+function scraps(screen) {
   const box = document.querySelector(".onward button").getBoundingClientRect();
   const ring = 5;
   let count = 0;
-  for (let y = Math.ceil(box.top); y < image.height; y++) {
+  for (let y = Math.ceil(box.top); y < screen.height; y++) {
     for (let x = Math.ceil(box.left) - 8; x < box.right + 8; x++) {
       if (box.left - ring <= x && x < box.right + ring && y < box.bottom + ring) continue;
-      if (data.subarray((y * image.width + x) * 4).subarray(0, 3).some((channel) => channel > 20)) count++;
+      if (screen.brightness(x, y) > 20) count++;
     }
   }
 
@@ -44,11 +39,9 @@ function isButtonOnScreen() {
   return box.top >= 0 && box.bottom <= innerHeight;
 }
 
-await withTab(async (tab) => {
-  await tab.goToScene(4);
-  for (let stone = 1; stone <= 4; stone++) await tab.press("Tab", 9);
-  await tab.press("Enter", 13);
-  await tab.waitFor(() => document.activeElement.textContent === "Next scene");
+await withGame(async ({ game, tab }) => {
+  await game.goToScene(4);
+  await game.pickByKeysAndWatch(4);
 
   for (const [width, height] of [[390, 800], [844, 390], [320, 568], [640, 360], [700, 500], [1280, 520]]) {
     await tab.resize(width, height);
@@ -57,7 +50,7 @@ await withTab(async (tab) => {
       await tab.run(scrollDown, pixels);
       const where = `at ${width} by ${height}, scrolled by ${pixels}`;
       assert.ok(await tab.run(isButtonOnScreen), `no button ${where}`);
-      assert.equal(await tab.run(scraps, await tab.screenshot()), 0, `scraps ${where}`);
+      assert.equal(await tab.runOnScreenshots(scraps, [await tab.screenshot()]), 0, `scraps ${where}`);
       for (const row of await tab.run(clearRows)) seen.add(row);
     }
 
