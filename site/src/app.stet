@@ -13,7 +13,7 @@ import ./views/trial_scenes { TrialScenes }
 
 const config = site.Config { base: "./", wasm: ["site/src/darkroom"] }
 
-const damage_warning = "Your saved progress couldn't be read, so this is a new expedition."
+const damage_notice = "Your saved progress couldn't be read, so this is a new expedition."
 
 with Search = FullSearch {}
 
@@ -41,7 +41,7 @@ view Page() {
             finish="See your field report"
             pick={book.picks.get(scene)}
             is_current={scene == book.scene}
-            warning={if expedition.is_damaged { damage_warning } else { none }}
+            damage_notice={if expedition.is_damaged { damage_notice } else { none }}
             on.pick={expedition.record(scene, value)}
             on.next={expedition.move_on()}
           />

@@ -19,11 +19,11 @@ li {
 .hint { margin-top: auto; color: var(--faint); font-size: 0.85rem; }
 
 /* Beside the picture in a narrow window, two missing cues only just fit in a row. */
-@media (35rem < width < 45rem) {
+@media /* squeezed */ (35rem < width < 45rem) {
   li { gap: 0.25rem; padding-inline: 0.35rem; }
 }
 
 /* With larger text on a phone, they don't fit at all. */
-@media (width < 20rem) {
+@media /* large-text */ (width < 20rem) {
   .cues { grid-template-columns: 1fr; }
 }

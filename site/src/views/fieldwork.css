@@ -7,7 +7,7 @@
 }
 
 .panel { display: flex; flex-direction: column; gap: 0.75rem; }
-.warning { padding: 0.5rem 0.75rem; border: 1px solid var(--line); border-radius: 0.5rem; }
+.damage { padding: 0.5rem 0.75rem; border: 1px solid var(--line); border-radius: 0.5rem; }
 progress { width: 100%; }
 
 /* A solid bar that stays in sight while the panel scrolls under it. Its shadows cover whatever
@@ -24,12 +24,12 @@ progress { width: 100%; }
 }
 
 /* An upright phone has the panel below the picture. */
-@media (max-width: 52rem) and (orientation: portrait), (max-width: 35rem) {
+@media /* upright */ (max-width: 52rem) and (orientation: portrait), (max-width: 35rem) {
   .fieldwork:not([hidden]) { grid-template-columns: minmax(0, 140dvh); gap: 1rem; }
 }
 
 /* On a phone that's on its side, only the panel scrolls, so the picture never leaves the screen. */
-@media (width > 35rem) and (max-height: 30rem) {
+@media /* sideways */ (width > 35rem) and (max-height: 30rem) {
   .fieldwork:not([hidden]) { grid-template-columns: minmax(0, calc((100dvh - 3.75rem) * 1.5)) minmax(15.5rem, 38vw); gap: 1rem; }
 
   /* It scrolls to the screen's edge and has room for a focus ring, which the margin takes back. */

@@ -11,7 +11,7 @@ import ./playthrough { playthrough }
 import ./stones { Markers, Targets }
 
 // `scene` counts from 0, and `finish` is the label of the button that leaves the last one.
-// `warning` goes at the top of the panel.
+// `damage_notice` goes at the top of the panel.
 pub view Fieldwork(
   outcrop: Outcrop,
   scene: Int,
@@ -19,7 +19,7 @@ pub view Fieldwork(
   finish: Str,
   pick: Pick?,
   is_current: Bool,
-  warning: Str? = none,
+  damage_notice: Str? = none,
   on.pick: Pick,
   on.next,
 ) {
@@ -57,7 +57,7 @@ pub view Fieldwork(
     </Easel>
     if is_current and @picture.loading is not :failed(_) {
       <div class="panel">
-        if warning is some(text) { <p class="warning" role="alert">{text}</p> }
+        if damage_notice is some(text) { <p class="damage" role="alert">{text}</p> }
         <p class="eyebrow">"Scene {scene + 1} of {scene_count} · {@sky_name}"</p>
         match @play.stage {
           :picking => <Briefing station={outcrop.station} light_description={@light_description}/>

@@ -35,6 +35,6 @@ b {
 .legend span { text-align: center; white-space: nowrap; translate: -50%; }
 
 /* With larger text on a phone, its words would run into each other. */
-@media (width < 20rem) {
+@media /* large-text */ (width < 20rem) {
   .legend { font-size: min(0.72rem, 4.4vw); }
 }

@@ -25,11 +25,11 @@ li p { color: var(--faint); font-size: 0.82rem; }
 footer { display: flex; flex-wrap: wrap; gap: 1rem 3rem; align-items: center; }
 footer p { flex: 1 20rem; }
 
-@media (max-width: 52rem) {
+@media /* narrow */ (max-width: 52rem) {
   .station { grid-template: "name score" "scale scale" / 1fr 4rem; }
 }
 
 /* With larger text on a phone, a button's label may take two lines. */
-@media (width < 20rem) {
+@media /* large-text */ (width < 20rem) {
   .report :global(button) { height: auto; min-height: 2.25rem; padding-block: 0.3rem; white-space: normal; }
 }

@@ -3,6 +3,6 @@
 .tools > button:hover { color: var(--ink); }
 h2 { outline: none; }
 
-@media (width > 35rem) and (max-height: 30rem) {
+@media /* sideways */ (width > 35rem) and (max-height: 30rem) {
   .wide-only { display: none; }
 }

@@ -9,23 +9,23 @@ li[aria-current], .progress { color: var(--ink); }
 .trial { align-items: center; }
 .rounds { display: flex; gap: 0.75rem; }
 
-@media (max-width: 64rem) {
+@media /* compact */ (max-width: 64rem) {
   .trial { --swatch-size: 0.55rem; }
   .trial .pebbles { gap: 0.1rem; }
   .rounds { gap: 0.3rem; }
 }
 
-@media (max-width: 52rem) {
+@media /* narrow */ (max-width: 52rem) {
   .trail { order: 1; flex-basis: 100%; flex-wrap: wrap; justify-content: space-between; gap: 0.4rem 0; }
 }
 
-/* A phone is this narrow only with larger text. The stations keep to one row, in two lines each. */
-@media (width < 20rem) {
+/* With larger text on a phone, the stations keep to one row, in two lines each. */
+@media /* large-text */ (width < 20rem) {
   li { width: min-content; --swatch-size: 3.5vw; }
   li .pebbles { gap: 1vw; }
-  li .name { text-align: center; white-space: normal; word-spacing: 100vw; }
+  li .name { text-align: center; white-space: normal; word-spacing: var(--one-word-a-line); }
 }
 
-@media (width > 35rem) and (max-height: 30rem) {
+@media /* sideways */ (width > 35rem) and (max-height: 30rem) {
   .trail { order: 0; flex-basis: auto; flex-wrap: nowrap; gap: 0.6rem; }
 }
