@@ -10,7 +10,7 @@ fn score_under(box: BoundingBox, scale: BoundingBox) -> Int {
 // Each count in a row, with the score that it stands over on the screen.
 pub fn counts_in(tab: BrowserTab, row: Int) -> List<(Text, Int)> {
   scale = tab.bounding_box(css(".station:nth-child({row}) .gauge"))
-  labels = css(".station:nth-child({row}) .tie b")
+  labels = css(".station:nth-child({row}) .count b")
   var counts = List<(Text, Int)>()
   for i, box in tab.bounding_boxes(labels) {
     counts.push((tab.texts(labels)[i], score_under(box, scale)))

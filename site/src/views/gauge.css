@@ -16,7 +16,7 @@ span { position: absolute; }
 .pick { top: 50%; display: flex; outline: 2px solid var(--night); border-radius: var(--pebble); translate: -50% -50%; }
 
 /* A count stands on a stem, which passes behind any counts below it. */
-.tie { bottom: 50%; width: 1px; height: calc(50% + var(--tier) * var(--tier-height)); margin-left: -0.5px; background: var(--faint); }
+.count { bottom: 50%; width: 1px; height: calc(50% + var(--tier) * var(--tier-height)); margin-left: -0.5px; background: var(--faint); }
 
 b {
   position: absolute;

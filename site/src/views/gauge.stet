@@ -16,7 +16,7 @@ pub view Gauge(correction: Int, pebbles: List<Pebble>) {
       <span class="mark" class.guess={mark == 50} style.left="{position(mark)}%"></span>
     }
     for pebble in @shared {
-      <span class="tie" style.left="{position(pebble.score)}%" style.--tier={pebble.tier}>
+      <span class="count" style.left="{position(pebble.score)}%" style.--tier={pebble.tier}>
         <b>{pebble.label()}</b>
       </span>
     }

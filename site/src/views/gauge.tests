@@ -12,7 +12,7 @@ import ../trial_log { TrialLog }
 with test_tabs
 
 fn expect_counts_to_be_clear(tab: BrowserTab) {
-  labels = tab.bounding_boxes(css(".tie b"))
+  labels = tab.bounding_boxes(css(".count b"))
   others = tab.bounding_boxes(css(".pick, .station h3, .station small, .station strong, header"))
   for i, label in labels {
     expect labels[..i].all(it => are_apart(it, label)) and others.all(it => are_apart(it, label))
@@ -31,9 +31,9 @@ test "a result's rows say how many picks lie at each score that's shared" {
   expect_counts_to_be_clear(tab)
 }
 
-test "a report's rows count their own ties, with earlier expeditions when those are included" {
+test "a report's rows count their own shared pebbles, with earlier expeditions when those are included" {
   tab = open_with(mixed_twice())
-  expect counts_in(tab, 1) == [("×2", 100)] and tab.count(css(".tie")) == 1
+  expect counts_in(tab, 1) == [("×2", 100)] and tab.count(css(".count")) == 1
   tab.click("Include 1 earlier expedition")
   expect counts_in(tab, 1) == [("×2", 60), ("×4", 100)]
   expect counts_in(tab, 5) == [("×2", -40), ("×2", 0), ("×2", 20)]

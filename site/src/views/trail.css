@@ -2,7 +2,7 @@
 li, .progress { display: grid; gap: 0.2rem; justify-items: center; margin: 0; color: var(--faint); }
 li[aria-current], .progress { color: var(--ink); }
 .name { font-size: 0.72rem; line-height: 1; white-space: nowrap; }
-.pebbles { display: flex; gap: 0.25rem; }
+.waypoints { display: flex; gap: 0.25rem; }
 .ahead { width: var(--swatch-size); height: var(--swatch-size); border: 1px solid #484848; border-radius: var(--pebble); }
 .here { border: 2px solid var(--ink); }
 
@@ -11,7 +11,7 @@ li[aria-current], .progress { color: var(--ink); }
 
 @media /* compact */ (max-width: 64rem) {
   .trial { --swatch-size: 0.55rem; }
-  .trial .pebbles { gap: 0.1rem; }
+  .trial .waypoints { gap: 0.1rem; }
   .rounds { gap: 0.3rem; }
 }
 
@@ -22,7 +22,7 @@ li[aria-current], .progress { color: var(--ink); }
 /* With larger text on a phone, the stations keep to one row, in two lines each. */
 @media /* large-text */ (width < 20rem) {
   li { width: min-content; --swatch-size: 3.5vw; }
-  li .pebbles { gap: 1vw; }
+  li .waypoints { gap: 1vw; }
   li .name { text-align: center; white-space: normal; word-spacing: var(--one-word-a-line); }
 }
 

@@ -1,4 +1,4 @@
-// The progress of an expedition or a trial, with a pebble for each scene.
+// The progress of an expedition or a trial, with a waypoint for each scene.
 import ../itinerary { scenes_per_station, station_of }
 import ../logbook { Logbook, Pick }
 import ../plan { round_count, scenes_per_round }
@@ -12,9 +12,9 @@ pub view Trail(book: Logbook) {
     for i, station in Station.all key i {
       is_here = not book.is_finished() and station_of(book.scene) == station
       <li aria-current={if is_here { "step" } else { none }}>
-        <span class="pebbles">
+        <span class="waypoints">
           for scene in i * scenes_per_station..(i + 1) * scenes_per_station {
-            <Pebble scene={scene} current={book.scene} picks={book.picks}/>
+            <Waypoint scene={scene} current={book.scene} picks={book.picks}/>
           }
         </span>
         <span class="name">{station.title}</span>
@@ -29,9 +29,9 @@ pub view TrialTrail(trial: Trial) {
     <div class="progress">
       <span class="rounds">
         for round in 0..round_count {
-          <span class="pebbles">
+          <span class="waypoints">
             for scene in round * scenes_per_round..(round + 1) * scenes_per_round {
-              <Pebble scene={scene} current={trial.scene} picks={trial.picks}/>
+              <Waypoint scene={scene} current={trial.scene} picks={trial.picks}/>
             }
           </span>
         }
@@ -42,7 +42,8 @@ pub view TrialTrail(trial: Trial) {
   </div>
 }
 
-view Pebble(scene: Int, current: Int, picks: List<Pick>) {
+// Once its scene is behind the player, it has the color of the stone that they picked.
+view Waypoint(scene: Int, current: Int, picks: List<Pick>) {
   if scene < current {
     <Swatch color={picks[scene].color}/>
   } else {
