@@ -3,16 +3,14 @@ import storage
 import ./chance { new_seed }
 import ./itinerary { itinerary }
 import ./logbook { Logbook, Pick }
-import ./saves { erase_save }
+import ./saves
 import ./trials
 
 var first_seed = new_seed()
 
 live saved = storage.slot("logbook", Logbook(@first_seed))
 pub live book = @saved.value
-
-// This lasts until the next save. A page that was already open has its own copy, and loses nothing.
-pub live is_damaged = @saved.is_unreadable and @saved.found is none
+pub live is_damaged = saves.is_damaged(@saved)
 pub live outcrops = itinerary(@book.seed)
 
 pub fn record(scene: Int, pick: Pick) {
@@ -29,6 +27,5 @@ pub fn set_out_again() {
 
 pub fn start_over() {
   trials.erase()
-  erase_save("logbook")
-  @saved.set(Logbook(new_seed()))
+  saves.erase(@saved, "logbook", Logbook(new_seed()))
 }

@@ -4,7 +4,7 @@ import ./chance { new_seed }
 import ./compose { Outcrop }
 import ./logbook { Pick }
 import ./plan { Plan }
-import ./saves { erase_save }
+import ./saves
 import ./station { Cue }
 import ./trial_log { TrialLog }
 
@@ -12,7 +12,7 @@ import ./trial_log { TrialLog }
 // were trials would drop them when it saved that.
 live saved = storage.slot("trials", TrialLog())
 pub live log = @saved.value
-pub live is_damaged = @saved.is_unreadable and @saved.found is none
+pub live is_damaged = saves.is_damaged(@saved)
 
 // The trial whose scenes are showing.
 pub live under_way = if @log.showing() is some(trial) and not trial.is_finished() {
@@ -34,7 +34,4 @@ pub fn open_result(cue: Cue) { @saved.change(it => it.open_result(cue)) }
 
 pub fn close() { @saved.change(it => it.close()) }
 
-pub fn erase() {
-  erase_save("trials")
-  @saved.set(TrialLog())
-}
+pub fn erase() { saves.erase(@saved, "trials", TrialLog()) }
