@@ -24,7 +24,19 @@ pub table Station | title: Str    | story: Str {
   cloth           | "Black cloth" | "The stones lie on black velvet. Now there's nothing to go by but each other."
 }
 
-pub fn Station.has(self, cue: Cue) -> Bool { Int(cue) >= Int(self) }
+// This and `Cue.station` rely on the order of both tables' rows. Cues are listed in the order that
+// they go, so each station is the last to have the cue in the same row. The claim goes by names,
+// and fails if a row is moved.
+pub fn Station.has(self, cue: Cue) -> Bool {
+  claim result == match cue {
+    :equipment => self is :camp
+    :highlights => self is :camp | :traverse
+    :sky => self is :camp | :traverse | :flats
+    :ground => self is not :cloth
+  }
+
+  Int(cue) >= Int(self)
+}
 
 // The last station that has the cue, or the first that lacks it.
 pub fn Cue.station(self, has_cue: Bool) -> Station {
