@@ -67,7 +67,6 @@ fn costliest(picks: [Pick]) -> List<Cue> {
 // The cues that the player is said to have leaned on.
 pub fn leaned_on(picks: [Pick]) -> List<Cue> {
   // Nobody is told that they leaned on a cue whose cost could well be chance.
-  claim every cue in result { not is_under_margin(cost_of_losing(cue, picks), picks) }
   claim every cue: Cue {
     result.has(cue)
       == (costliest(picks).has(cue) and not is_under_margin(cost_of_losing(cue, picks), picks))

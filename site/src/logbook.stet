@@ -39,7 +39,6 @@ pub fn Logbook.record(edit self, seed: u32, scene: Int, pick: Pick) {
   spec is_open =
     old (@seed == seed and @scene == scene and @picks.get(scene) is none and not @is_finished())
   claim @picks == if is_open { old @picks + [pick] } else { old @picks }
-  claim every i, made in old @picks { @picks[i] == made }
   claim @seed == old @seed and @scene == old @scene and @earlier == old @earlier
 
   if seed == @seed and scene == @scene and scene == @picks.size and scene < scene_count {
