@@ -47,6 +47,7 @@ pub fn conclude(picks: [Pick], trials: [Trial]) -> Conclusion {
   }
 
   shown = Cue.all.filter(cue => outcome_of(cue, trials)?.is_leaned_on() == true)
+  prove shown.is_empty() == not is_by_trials
   if not shown.is_empty() {
     return Conclusion {
       headline: "Your trials show that you lean on {cues_in_words(shown)}",
